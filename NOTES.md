@@ -1,0 +1,15 @@
+# Notes
+
+## Open questions about the spec
+- **May a name be one entry's alias and another's nickname?** "Always beats a nickname" suggests so, and that's what is built. The nickname is hidden while the exclusive name exists, and works again once that's gone.
+- **May a nickname pick the entry to change?** It may when a lookup of it gives one entry. So removing by the same name twice can remove two entries: the name's owner, and then an entry whose nickname it hid.
+- **Does a split invent names or change their roles?** No. It deals out just the names that the entry has, so each part's preferred key has to be one of the entry's exclusive names.
+
+## Rules that must always hold
+1. An exclusive name (a preferred key or an alias) belongs to at most one entry.
+2. An exclusive name always beats a nickname, and a nickname that several entries share gives all of them, never a guess.
+3. Every entry has exactly one preferred key.
+4. After a merge, every name that reached either entry reaches the combined one.
+5. A split loses no name: each one goes to the parts that it was dealt to.
+6. Removal leaves no name dangling.
+7. A refused change changes nothing, and no change touches an entry that it wasn't about.
