@@ -1,0 +1,29 @@
+// One value and its names. An entry knows nothing of other entries, so the rules that span them are
+// in aliasmap.stet.
+
+// What a name is to an entry. A key or an alias is exclusive: no other entry has it as either.
+pub type Role = key | alias
+
+pub type Entry<K: Key + Copy + Owned, V: Owned> {
+  pub readonly key: K,
+  pub readonly aliases: Set<K>,
+  pub value: V,
+}
+  // A name has just one role in an entry.
+  claim not @aliases.has(@key)
+
+internal fn Entry.new(key: read K, take value: V) -> Entry<K, V> {
+  Entry { key, aliases: Set(), value }
+}
+
+// Returns what the name is to this entry, or none if it isn't one of its names.
+pub fn Entry.role_of(self, name: read K) -> Role? {
+  if name == @key { :key } else if @aliases.has(name) { :alias } else { none }
+}
+
+// Whether the name is one of this entry's exclusive names.
+pub fn Entry.owns(self, name: read K) -> Bool { name == @key or @aliases.has(name) }
+
+internal fn Entry.add_alias(edit self, name: read K) {
+  if name != @key { @aliases.add(name) }
+}
