@@ -2,28 +2,39 @@
 // in aliasmap.stet.
 
 // What a name is to an entry. A key or an alias is exclusive: no other entry has it as either.
-pub type Role = key | alias
+pub type Role = key | alias | nickname
 
 pub type Entry<K: Key + Copy + Owned, V: Owned> {
   pub readonly key: K,
   pub readonly aliases: Set<K>,
+  pub readonly nicknames: Set<K>,
   pub value: V,
 }
   // A name has just one role in an entry.
-  claim not @aliases.has(@key)
+  claim not @aliases.has(@key) and not @nicknames.has(@key)
+  claim every name in @aliases { not @nicknames.has(name) }
 
 internal fn Entry.new(key: read K, take value: V) -> Entry<K, V> {
-  Entry { key, aliases: Set(), value }
+  Entry { key, aliases: Set(), nicknames: Set(), value }
 }
 
 // Returns what the name is to this entry, or none if it isn't one of its names.
 pub fn Entry.role_of(self, name: read K) -> Role? {
-  if name == @key { :key } else if @aliases.has(name) { :alias } else { none }
+  if name == @key { return :key }
+  if @aliases.has(name) { return :alias }
+  if @nicknames.has(name) { :nickname } else { none }
 }
 
 // Whether the name is one of this entry's exclusive names.
 pub fn Entry.owns(self, name: read K) -> Bool { name == @key or @aliases.has(name) }
 
+// A nickname becomes an alias, and the key stays the key.
 internal fn Entry.add_alias(edit self, name: read K) {
+  @nicknames.swap_remove(name)
   if name != @key { @aliases.add(name) }
+}
+
+// Returns false, and changes nothing, if the entry already has the name in any role.
+internal fn Entry.add_nickname(edit self, name: read K) -> Bool {
+  not @owns(name) and @nicknames.add(name)
 }

@@ -1,0 +1,31 @@
+// Finds the entries that have a nickname.
+
+// Entries are numbered as they're made, and a number is never used again. The indexes hold these
+// and not keys, so they don't have to change when an entry's key does.
+pub type Id = Int
+
+pub type NicknameIndex<K: Key + Copy + Owned> { sharers: Map<K, Set<Id>> }
+  // A nickname is forgotten when its last entry gives it up.
+  claim every _, ids in @sharers { not ids.is_empty() }
+
+pub fn NicknameIndex.new() -> NicknameIndex<K> { NicknameIndex { sharers: Map() } }
+
+pub spec fn NicknameIndex.has(self, name: read K, id: Id) -> Bool {
+  @sharers.get(name) is some(ids) and ids.has(id)
+}
+
+// Returns the entries that have the nickname, oldest first.
+pub fn NicknameIndex.sharers_of(self, name: read K) -> List<Id> {
+  ids = @sharers.get(name) else return []
+  ids.keys().sorted()
+}
+
+pub fn NicknameIndex.add(edit self, name: read K, id: Id) {
+  @sharers.get_or_insert(name, Set()).add(id)
+}
+
+pub fn NicknameIndex.remove(edit self, name: read K, id: Id) {
+  edit ids = @sharers.get(name) else return
+  ids.swap_remove(id)
+  if ids.is_empty() { @sharers.swap_remove(name) }
+}
