@@ -10,15 +10,15 @@ pub type Entry<K: Key + Copy + Owned, V: Owned> = entry.Entry<K, V>
 pub type Role = entry.Role
 
 pub type AliasMap<K: Key + Copy + Owned, V: Owned> {
-  entries: Map<Id, Entry<K, V>>,
+  by_id: Map<Id, Entry<K, V>>,
   owners: Map<K, Id>,
   nicknames: NicknameIndex<K>,
   next_id: Id,
 }
-  claim every id, _ in @entries { id < @next_id }
+  claim every id, _ in @by_id { id < @next_id }
   // `owners` has each entry's exclusive names, and nothing else.
-  claim every name, id in @owners { @entries.has(id) and @entries[id].owns(name) }
-  claim every id, held in @entries {
+  claim every name, id in @owners { @by_id.has(id) and @by_id[id].owns(name) }
+  claim every id, held in @by_id {
     every name: K {
       if held.owns(name) { @owners.get(name) == id }
     }
@@ -26,7 +26,7 @@ pub type AliasMap<K: Key + Copy + Owned, V: Owned> {
   // `nicknames` has each entry's nicknames, hidden or not, and nothing else.
   claim every id: Id {
     every name: K {
-      @nicknames.has(name, id) == (@entries.has(id) and @entries[id].nicknames.has(name))
+      @nicknames.has(name, id) == (@by_id.has(id) and @by_id[id].nicknames.has(name))
     }
   }
 
@@ -42,6 +42,9 @@ pub type Refusal<K: Key + Copy + Owned> =
   // Each candidate is an entry's preferred key.
   | ambiguous(name: K, candidates: List<K>)
   | taken(name: K, owner: K)
+  // The entry whose preferred key is `key` doesn't have this name.
+  | not_its_name(name: K, key: K)
+  | preferred_key(K)
 
 Refusal<K: Key + Copy + Owned + Shown> is Shown {
   fn text(self) -> Text {
@@ -49,43 +52,51 @@ Refusal<K: Key + Copy + Owned + Shown> is Shown {
       :unknown(name) => "no entry is called {name}"
       :ambiguous(name, candidates) => "the name {name} could mean any of {candidates}"
       :taken(name, owner) => "the name {name} already belongs to {owner}"
+      :not_its_name(name, key) => "{name} isn't one of the names of {key}"
+      :preferred_key(name) =>
+        "{name} is a preferred key, so promote another name before removing it"
     }
   }
 }
 
 pub fn AliasMap.new() -> AliasMap<K, V> {
-  AliasMap { entries: Map(), owners: Map(), nicknames: NicknameIndex.new(), next_id: 0 }
+  AliasMap { by_id: Map(), owners: Map(), nicknames: NicknameIndex.new(), next_id: 0 }
 }
 
 // Returns the number of entries.
-pub fn AliasMap.size(self) -> Size { @entries.size }
+pub fn AliasMap.size(self) -> Size { @by_id.size }
 
 // Returns the entry that a name reaches, and what the name is to it.
 pub fn AliasMap.lookup(self, name: read K) -> Lookup<K, V> {
   from self
 
   if @owners.get(name) is some(id) {
-    owner = @entries[id]
+    owner = @by_id[id]
     return :found(owner, if name == owner.key { :key } else { :alias })
   }
 
   ids = @nicknames.sharers_of(name)
   match ids {
     [] => :missing
-    [id] => :found(@entries[id], :nickname)
-    else => :ambiguous(ids.map(id => @entries[id]))
+    [id] => :found(@by_id[id], :nickname)
+    else => :ambiguous(ids.map(id => @by_id[id]))
   }
 }
 
 // Returns the value itself and not a copy, so it can be changed in place.
 pub fn AliasMap.value(self, name: read K) -> edit V fails Refusal<K> {
-  @entries[@resolve(name)].value
+  @by_id[@resolve(name)].value
+}
+
+// Returns every entry, in no particular order. They're borrowed and not copied.
+pub fn AliasMap.entries(self) -> List<read Entry<K, V>> {
+  List.filled_by(@by_id.size, at => @by_id.value_at(at))
 }
 
 // Stores a value as a new entry. It's refused if the key is another entry's exclusive name.
 pub fn AliasMap.insert(edit self, key: read K, take value: V) fails Refusal<K> {
-  if @owners.get(key) is some(owner) { fail :taken(key, @entries[owner].key) }
-  @entries[@next_id] = Entry.new(key, value)
+  if @owners.get(key) is some(owner) { fail :taken(key, @by_id[owner].key) }
+  @by_id[@next_id] = Entry.new(key, value)
   @owners[key] = @next_id
   @next_id += 1
 }
@@ -94,8 +105,8 @@ pub fn AliasMap.insert(edit self, key: read K, take value: V) fails Refusal<K> {
 // it.
 pub fn AliasMap.add_alias(edit self, name: read K, alias: read K) fails Refusal<K> {
   id = @resolve(name)
-  if @owners.get(alias) is some(owner) and owner != id { fail :taken(alias, @entries[owner].key) }
-  @entries[id].add_alias(alias)
+  if @owners.get(alias) is some(owner) and owner != id { fail :taken(alias, @by_id[owner].key) }
+  @by_id[id].add_alias(alias)
   @owners[alias] = id
   @nicknames.remove(alias, id)
 }
@@ -104,7 +115,33 @@ pub fn AliasMap.add_alias(edit self, name: read K, alias: read K) fails Refusal<
 // entry owns that name, the nickname is hidden. A name that the entry already has keeps its role.
 pub fn AliasMap.add_nickname(edit self, name: read K, nickname: read K) fails Refusal<K> {
   id = @resolve(name)
-  if @entries[id].add_nickname(nickname) { @nicknames.add(nickname, id) }
+  if @by_id[id].add_nickname(nickname) { @nicknames.add(nickname, id) }
+}
+
+// Makes a name the preferred key of the entry that it reaches. The old key becomes an alias.
+pub fn AliasMap.promote(edit self, name: read K) fails Refusal<K> {
+  id = @resolve(name)
+  @by_id[id].promote(name)
+  @owners[name] = id
+  @nicknames.remove(name, id)
+}
+
+// Takes an alias or a nickname away from the entry that `name` reaches.
+pub fn AliasMap.remove_name(edit self, name: read K, unwanted: read K) fails Refusal<K> {
+  id = @resolve(name)
+  role = @by_id[id].role_of(unwanted) else fail :not_its_name(unwanted, @by_id[id].key)
+  match role {
+    :key => fail :preferred_key(unwanted)
+    :alias => @owners.swap_remove(unwanted)
+    :nickname => @nicknames.remove(unwanted, id)
+  }
+
+  @by_id[id].remove_name(unwanted)
+}
+
+// Removes the entry that a name reaches, with all of its names, and returns it.
+pub fn AliasMap.remove(edit self, name: read K) -> ignorable Entry<K, V> fails Refusal<K> {
+  @take_out(@resolve(name))
 }
 
 fn AliasMap.resolve(self, name: read K) -> Id fails Refusal<K> {
@@ -113,6 +150,22 @@ fn AliasMap.resolve(self, name: read K) -> Id fails Refusal<K> {
   match ids {
     [] => fail :unknown(name)
     [id] => id
-    else => fail :ambiguous(name, ids.map(id => @entries[id].key))
+    else => fail :ambiguous(name, ids.map(id => @by_id[id].key))
   }
+}
+
+fn AliasMap.take_out(edit self, id: Id) -> Entry<K, V> {
+  removed = @by_id.swap_remove(id) else panic("an id comes from an index")
+  @owners.swap_remove(removed.key)
+  remove_keys(edit @owners, removed.aliases)
+  @nicknames.remove_all(removed.nicknames, id)
+  removed
+}
+
+fn remove_keys<K: Key + Copy + Owned>(edit owners: Map<K, Id>, names: Set<K>) {
+  claim every name: K {
+    owners.get(name) == if names.has(name) { none } else { (old owners).get(name) }
+  }
+
+  for name in names { owners.swap_remove(name) }
 }

@@ -85,3 +85,47 @@ test "a nickname can become an alias, but adding a nickname never demotes a name
   expect map.describe("m") == "meter by alias"
   expect map.lookup("meter") is :found(meter, :key) and meter.nicknames.is_empty()
 }
+
+test "promotion keeps the old key as an alias" {
+  var map = nicknamed()
+  map.promote("metre")
+  map.promote("mi")
+  expect map.describe("metre") == "metre by key" and map.describe("meter") == "metre by alias"
+  expect map.describe("mi") == "mi by key" and map.describe("mile") == "mi by alias"
+  expect map.describe("m") == "metre or mi"
+}
+
+test "promoting a key or an ambiguous nickname changes nothing" {
+  var map = nicknamed()
+  map.promote("meter")
+  expect map.promote("m") fails :ambiguous("m", ["meter", "mile"])
+  expect map == nicknamed()
+}
+
+test "an alias or a nickname can be removed, but not a key or another entry's name" {
+  var map = nicknamed()
+  expect map.remove_name("metre", "meter") fails :preferred_key("meter")
+  expect map.remove_name("mile", "metre") fails :not_its_name("metre", "mile")
+  expect map == nicknamed()
+  map.remove_name("metre", "metre")
+  map.remove_name("meter", "m")
+  expect map.describe("metre") == "missing" and map.describe("m") == "mile by nickname"
+}
+
+test "removal frees an entry's names" {
+  var map = nicknamed()
+  meter = map.remove("metre")
+  expect meter.key == "meter" and meter.value == 1000 and meter.nicknames.has("m")
+  expect map.describe(each("meter", "metre")) == "missing"
+  expect map.describe("m") == "mile by nickname"
+  expect map.entries().map(left => left.key) == ["mile"]
+  map.remove("m")
+  expect map.owners.is_empty() and map.nicknames == NicknameIndex<Text>.new()
+}
+
+test "a hidden nickname works again once the exclusive name is gone" {
+  var map = nicknamed()
+  map.insert("m", 1)
+  map.remove("m")
+  expect map.describe("m") == "meter or mile"
+}

@@ -38,3 +38,17 @@ internal fn Entry.add_alias(edit self, name: read K) {
 internal fn Entry.add_nickname(edit self, name: read K) -> Bool {
   not @owns(name) and @nicknames.add(name)
 }
+
+// Makes the name the key, and keeps the old key as an alias.
+internal fn Entry.promote(edit self, name: read K) {
+  @aliases.add(@key)
+  @aliases.swap_remove(name)
+  @nicknames.swap_remove(name)
+  @key = name
+}
+
+// Removes an alias or a nickname. The key is never removed.
+internal fn Entry.remove_name(edit self, name: read K) {
+  @aliases.swap_remove(name)
+  @nicknames.swap_remove(name)
+}

@@ -29,3 +29,19 @@ pub fn NicknameIndex.remove(edit self, name: read K, id: Id) {
   ids.swap_remove(id)
   if ids.is_empty() { @sharers.swap_remove(name) }
 }
+
+pub fn NicknameIndex.remove_all(edit self, names: Set<K>, id: Id) {
+  claim every name: K, other: Id {
+    @has(name, other) == ((old self).has(name, other) and not (other == id and names.has(name)))
+  }
+
+  for name in names {
+    invariant every each_name: K, other: Id {
+      @has(each_name, other)
+        == ((old self).has(each_name, other)
+          and not (other == id and names.has(each_name) and not _rest.has(each_name)))
+    }
+
+    @remove(name, id)
+  }
+}
