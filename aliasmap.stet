@@ -45,6 +45,8 @@ pub type Refusal<K: Key + Copy + Owned> =
   // The entry whose preferred key is `key` doesn't have this name.
   | not_its_name(name: K, key: K)
   | preferred_key(K)
+  // Both names of a merge reach the entry that has this preferred key.
+  | same_entry(K)
 
 Refusal<K: Key + Copy + Owned + Shown> is Shown {
   fn text(self) -> Text {
@@ -52,6 +54,7 @@ Refusal<K: Key + Copy + Owned + Shown> is Shown {
       :unknown(name) => "no entry is called {name}"
       :ambiguous(name, candidates) => "the name {name} could mean any of {candidates}"
       :taken(name, owner) => "the name {name} already belongs to {owner}"
+      :same_entry(key) => "{key} can't be merged with itself"
       :not_its_name(name, key) => "{name} isn't one of the names of {key}"
       :preferred_key(name) =>
         "{name} is a preferred key, so promote another name before removing it"
@@ -106,16 +109,13 @@ pub fn AliasMap.insert(edit self, key: read K, take value: V) fails Refusal<K> {
 pub fn AliasMap.add_alias(edit self, name: read K, alias: read K) fails Refusal<K> {
   id = @resolve(name)
   if @owners.get(alias) is some(owner) and owner != id { fail :taken(alias, @by_id[owner].key) }
-  @by_id[id].add_alias(alias)
-  @owners[alias] = id
-  @nicknames.remove(alias, id)
+  @give_alias(id, alias)
 }
 
 // Gives the entry that `name` reaches a nickname, which other entries may have too. While another
 // entry owns that name, the nickname is hidden. A name that the entry already has keeps its role.
 pub fn AliasMap.add_nickname(edit self, name: read K, nickname: read K) fails Refusal<K> {
-  id = @resolve(name)
-  if @by_id[id].add_nickname(nickname) { @nicknames.add(nickname, id) }
+  @give_nickname(@resolve(name), nickname)
 }
 
 // Makes a name the preferred key of the entry that it reaches. The old key becomes an alias.
@@ -144,6 +144,26 @@ pub fn AliasMap.remove(edit self, name: read K) -> ignorable Entry<K, V> fails R
   @take_out(@resolve(name))
 }
 
+// Folds the entry that `absorbed` reaches into the one that `kept` reaches, which keeps its key and
+// gains all the other's names. Its value becomes `combine(kept's value, absorbed's value)`. If
+// `combine` fails, nothing changes.
+pub fn AliasMap.merge<K: Key + Copy + Owned, V: Owned, E>(
+  edit self,
+  kept: read K,
+  absorbed: read K,
+  combine: fn(V, V) -> V fails E,
+) fails Refusal<K> | E {
+  id = @resolve(kept)
+  other = @resolve(absorbed)
+  if id == other { fail Refusal<K>.same_entry(@by_id[id].key) }
+  @by_id[id].value = combine(@by_id[id].value, @by_id[other].value)
+
+  removed = @take_out(other)
+  @give_alias(id, removed.key)
+  for alias in removed.aliases { @give_alias(id, alias) }
+  for nickname in removed.nicknames { @give_nickname(id, nickname) }
+}
+
 fn AliasMap.resolve(self, name: read K) -> Id fails Refusal<K> {
   if @owners.get(name) is some(id) { return id }
   ids = @nicknames.sharers_of(name)
@@ -152,6 +172,18 @@ fn AliasMap.resolve(self, name: read K) -> Id fails Refusal<K> {
     [id] => id
     else => fail :ambiguous(name, ids.map(id => @by_id[id].key))
   }
+}
+
+fn AliasMap.give_alias(edit self, id: Id, alias: read K) {
+  proved require not @owners.has(alias) or @owners[alias] == id
+
+  @by_id[id].add_alias(alias)
+  @owners[alias] = id
+  @nicknames.remove(alias, id)
+}
+
+fn AliasMap.give_nickname(edit self, id: Id, nickname: read K) {
+  if @by_id[id].add_nickname(nickname) { @nicknames.add(nickname, id) }
 }
 
 fn AliasMap.take_out(edit self, id: Id) -> Entry<K, V> {

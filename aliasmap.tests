@@ -129,3 +129,44 @@ test "a hidden nickname works again once the exclusive name is gone" {
   map.remove("m")
   expect map.describe("m") == "meter or mile"
 }
+
+test "a merge keeps the first key, and every name reaches the combined entry" {
+  var map = nicknamed()
+  map.merge("mi", "metre", (mile, meter) => mile - meter)
+  expect map.size() == 1 and map.value("mile") == 1_608_344
+  expect map.describe("mile") == "mile by key"
+  expect map.describe(each("meter", "metre")) == "mile by alias"
+  expect map.describe(each("m", "mi")) == "mile by nickname"
+}
+
+test "a nickname that a third entry shares is still ambiguous after a merge" {
+  var map = nicknamed()
+  map.insert("minute", 0)
+  map.add_nickname("minute", "m")
+  map.merge("mile", "meter", (mile, _) => mile)
+  expect map.describe("m") == "mile or minute"
+}
+
+test "a name that one entry owns and the other has as a nickname ends up exclusive" {
+  var map = units()
+  map.add_nickname("mile", "metre")
+  map.add_nickname("meter", "mile")
+  map.merge("mile", "meter", (mile, _) => mile)
+  expect map.lookup("metre") is :found(mile, :alias) and mile.nicknames.is_empty()
+  expect map.nicknames == NicknameIndex<Text>.new()
+}
+
+data Mismatch {}
+
+fn same_or_fail(a: Int, b: Int) -> Int {
+  if a == b { a } else { fail Mismatch {} }
+}
+
+test "a merge that's refused, or whose function fails, changes nothing" {
+  var map = nicknamed()
+  expect map.merge("meter", "metre", (a, _) => a) fails :same_entry("meter")
+  expect map.merge("meter", "inch", (a, _) => a) fails :unknown("inch")
+  expect map.merge("m", "mile", (a, _) => a) fails :ambiguous("m", ["meter", "mile"])
+  expect map.merge("meter", "mile", same_or_fail) fails Mismatch {}
+  expect map == nicknamed()
+}
