@@ -3,6 +3,8 @@
 
 pub module
 
+part split
+
 import ./entry
 import ./nicknames { Id, NicknameIndex }
 
@@ -47,6 +49,12 @@ pub type Refusal<K: Key + Copy + Owned> =
   | preferred_key(K)
   // Both names of a merge reach the entry that has this preferred key.
   | same_entry(K)
+  // A split left this name out.
+  | not_dealt(K)
+  // A split dealt this exclusive name to two parts.
+  | dealt_twice(K)
+  // A split gave this nickname as a part's key.
+  | not_exclusive(K)
 
 Refusal<K: Key + Copy + Owned + Shown> is Shown {
   fn text(self) -> Text {
@@ -54,6 +62,9 @@ Refusal<K: Key + Copy + Owned + Shown> is Shown {
       :unknown(name) => "no entry is called {name}"
       :ambiguous(name, candidates) => "the name {name} could mean any of {candidates}"
       :taken(name, owner) => "the name {name} already belongs to {owner}"
+      :not_dealt(name) => "the name {name} wasn't dealt to any part"
+      :dealt_twice(name) => "the exclusive name {name} was dealt to two parts"
+      :not_exclusive(name) => "{name} is only a nickname, so it can't be a part's key"
       :same_entry(key) => "{key} can't be merged with itself"
       :not_its_name(name, key) => "{name} isn't one of the names of {key}"
       :preferred_key(name) =>
@@ -99,9 +110,7 @@ pub fn AliasMap.entries(self) -> List<read Entry<K, V>> {
 // Stores a value as a new entry. It's refused if the key is another entry's exclusive name.
 pub fn AliasMap.insert(edit self, key: read K, take value: V) fails Refusal<K> {
   if @owners.get(key) is some(owner) { fail :taken(key, @by_id[owner].key) }
-  @by_id[@next_id] = Entry.new(key, value)
-  @owners[key] = @next_id
-  @next_id += 1
+  _ = @add_entry(key, value)
 }
 
 // Gives the entry that `name` reaches another exclusive name. It's refused if another entry owns
@@ -172,6 +181,16 @@ fn AliasMap.resolve(self, name: read K) -> Id fails Refusal<K> {
     [id] => id
     else => fail :ambiguous(name, ids.map(id => @by_id[id].key))
   }
+}
+
+fn AliasMap.add_entry(edit self, key: read K, take value: V) -> Id {
+  proved require not @owners.has(key)
+
+  id = @next_id
+  @next_id += 1
+  @by_id[id] = Entry.new(key, value)
+  @owners[key] = id
+  id
 }
 
 fn AliasMap.give_alias(edit self, id: Id, alias: read K) {

@@ -170,3 +170,37 @@ test "a merge that's refused, or whose function fails, changes nothing" {
   expect map.merge("meter", "mile", same_or_fail) fails Mismatch {}
   expect map == nicknamed()
 }
+
+fn part(key: Str, names: List<Text> = []) -> Part<Text, Int> {
+  Part { key, names, value: key.size }
+}
+
+test "a split deals out the names, and may give a nickname to several parts" {
+  var map = nicknamed()
+  map.add_alias("meter", "mtr")
+  whole = map.split("mtr", [part("mtr", ["meter", "m"]), part("metre", ["m"])])
+  expect whole.key == "meter" and whole.value == 1000
+  expect map.size() == 3 and map.value("meter") == 3 and map.value("metre") == 5
+  expect map.describe("meter") == "mtr by alias" and map.describe("metre") == "metre by key"
+  expect map.describe("m") == "mile or mtr or metre"
+}
+
+test "a name that's listed twice in one part is dealt once" {
+  var map = nicknamed()
+  map.split("meter", [Part { key: "meter", names: ["metre", "meter", "m", "metre"], value: 1000 }])
+  expect map.lookup("meter") == nicknamed().lookup("meter")
+}
+
+test "a split that would lose, share or invent a name changes nothing" {
+  var map = nicknamed()
+  meter = part("meter", ["m"])
+  expect map.split("meter", []) fails :not_dealt("meter")
+  expect map.split("meter", [meter]) fails :not_dealt("metre")
+  expect map.split("meter", [part("meter"), part("metre")]) fails :not_dealt("m")
+  expect map.split("meter", [meter, part("metre", ["meter"])]) fails :dealt_twice("meter")
+  expect map.split("meter", [meter, part("metre"), part("metre")]) fails :dealt_twice("metre")
+  expect map.split("meter", [meter, part("mile", ["metre"])]) fails :not_its_name("mile", "meter")
+  expect map.split("meter", [meter, part("metre", ["mi"])]) fails :not_its_name("mi", "meter")
+  expect map.split("meter", [meter, part("m", ["metre"])]) fails :not_exclusive("m")
+  expect map == nicknamed()
+}
