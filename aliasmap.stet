@@ -3,7 +3,7 @@
 
 pub module
 
-part split
+part split, terms
 
 import ./entry
 import ./nicknames { Id, NicknameIndex }
@@ -74,6 +74,8 @@ Refusal<K: Key + Copy + Owned + Shown> is Shown {
 }
 
 pub fn AliasMap.new() -> AliasMap<K, V> {
+  claim result.size() == 0
+
   AliasMap { by_id: Map(), owners: Map(), nicknames: NicknameIndex.new(), next_id: 0 }
 }
 
@@ -83,6 +85,25 @@ pub fn AliasMap.size(self) -> Size { @by_id.size }
 // Returns the entry that a name reaches, and what the name is to it.
 pub fn AliasMap.lookup(self, name: read K) -> Lookup<K, V> {
   from self
+
+  // The answer has just the entries that the name reaches.
+  claim match result {
+    :missing => every id: Id { not @reaches(name, id) }
+    :found(found, role) =>
+      @holds(found) and @picks(name, @owners[found.key]) and found.role_of(name) == role
+    :ambiguous(candidates) => candidates.size >= 2
+      and (every candidate in candidates {
+        @holds(candidate) and @reaches(name, @owners[candidate.key])
+      })
+      and every id, held in @by_id {
+        if @reaches(name, id) { candidates.any(candidate => candidate.key == held.key) }
+      }
+  }
+
+  // An exclusive name is never ambiguous, and never leads to another entry.
+  claim every _, held in @by_id {
+    if held.owns(name) { result is :found(found, _) and identical(found, held) }
+  }
 
   if @owners.get(name) is some(id) {
     owner = @by_id[id]
@@ -168,12 +189,27 @@ pub fn AliasMap.merge<K: Key + Copy + Owned, V: Owned, E>(
   @by_id[id].value = combine(@by_id[id].value, @by_id[other].value)
 
   removed = @take_out(other)
+  prove not removed.aliases.has(removed.key)
+  prove every name: K {
+    if removed.aliases.has(name) { not @owners.has(name) }
+  }
+
   @give_alias(id, removed.key)
-  for alias in removed.aliases { @give_alias(id, alias) }
-  for nickname in removed.nicknames { @give_nickname(id, nickname) }
+  prove every name: K {
+    if removed.aliases.has(name) { not @owners.has(name) }
+  }
+
+  @give_aliases(id, removed.aliases)
+  @give_nicknames(id, removed.nicknames)
 }
 
 fn AliasMap.resolve(self, name: read K) -> Id fails Refusal<K> {
+  claim if succeeds {
+    @picks(name, result)
+  } else {
+    every id: Id { not @picks(name, id) }
+  }
+
   if @owners.get(name) is some(id) { return id }
   ids = @nicknames.sharers_of(name)
   match ids {
@@ -185,6 +221,11 @@ fn AliasMap.resolve(self, name: read K) -> Id fails Refusal<K> {
 
 fn AliasMap.add_entry(edit self, key: read K, take value: V) -> Id {
   proved require not @owners.has(key)
+  claim result == old @next_id and @next_id == result + 1 and @is_same_but(old self, result)
+  claim @by_id.has(result) and identical(@by_id[result].value, old value)
+  claim every name: K {
+    @role(result, name) == if name == key { :key } else { none }
+  }
 
   id = @next_id
   @next_id += 1
@@ -195,6 +236,15 @@ fn AliasMap.add_entry(edit self, key: read K, take value: V) -> Id {
 
 fn AliasMap.give_alias(edit self, id: Id, alias: read K) {
   proved require not @owners.has(alias) or @owners[alias] == id
+  claim every name: K {
+    @owners.has(name) == (name == alias or (old @owners).has(name))
+  }
+
+  claim @changes_only_names_of(old self, id)
+  claim every name: K {
+    @role(id, name)
+      == if name == alias and name != @by_id[id].key { :alias } else { (old self).role(id, name) }
+  }
 
   @by_id[id].add_alias(alias)
   @owners[alias] = id
@@ -202,10 +252,75 @@ fn AliasMap.give_alias(edit self, id: Id, alias: read K) {
 }
 
 fn AliasMap.give_nickname(edit self, id: Id, nickname: read K) {
+  claim @changes_only_names_of(old self, id)
+  claim every name: K {
+    @role(id, name)
+      == if name == nickname and (old self).role(id, name) is none {
+        :nickname
+      } else {
+        (old self).role(id, name)
+      }
+  }
+
   if @by_id[id].add_nickname(nickname) { @nicknames.add(nickname, id) }
 }
 
+fn AliasMap.give_aliases(edit self, id: Id, aliases: Set<K>) {
+  proved require @by_id.has(id) and every alias in aliases { not @owners.has(alias) }
+  claim @changes_only_names_of(old self, id)
+  claim every name: K {
+    @role(id, name) == if aliases.has(name) { :alias } else { (old self).role(id, name) }
+  }
+
+  for alias in aliases {
+    invariant @changes_only_names_of(old self, id)
+    invariant every name: K {
+      @role(id, name)
+        == if aliases.has(name) and not _rest.has(name) {
+          :alias
+        } else {
+          (old self).role(id, name)
+        }
+    }
+
+    @give_alias(id, alias)
+  }
+}
+
+fn AliasMap.give_nicknames(edit self, id: Id, names: Set<K>) {
+  proved require @by_id.has(id)
+  claim @changes_only_names_of(old self, id)
+  claim every name: K {
+    @role(id, name)
+      == if names.has(name) and (old self).role(id, name) is none {
+        :nickname
+      } else {
+        (old self).role(id, name)
+      }
+  }
+
+  for nickname in names {
+    invariant @changes_only_names_of(old self, id)
+    invariant every name: K {
+      @role(id, name)
+        == if names.has(name) and not _rest.has(name) and (old self).role(id, name) is none {
+          :nickname
+        } else {
+          (old self).role(id, name)
+        }
+    }
+
+    @give_nickname(id, nickname)
+  }
+}
+
 fn AliasMap.take_out(edit self, id: Id) -> Entry<K, V> {
+  claim (old @by_id).has(id) and identical(result, (old @by_id)[id])
+  claim not @by_id.has(id) and @is_same_but(old self, id) and @next_id == old @next_id
+  claim every name: K {
+    @owners.has(name) == ((old @owners).has(name) and not result.owns(name))
+  }
+
   removed = @by_id.swap_remove(id) else panic("an id comes from an index")
   @owners.swap_remove(removed.key)
   remove_keys(edit @owners, removed.aliases)

@@ -16,6 +16,11 @@ pub spec fn NicknameIndex.has(self, name: read K, id: Id) -> Bool {
 
 // Returns the entries that have the nickname, oldest first.
 pub fn NicknameIndex.sharers_of(self, name: read K) -> List<Id> {
+  claim every id: Id { result.has(id) == @has(name, id) }
+  claim every i in 0..result.size {
+    every j in 0..i { result[j] != result[i] }
+  }
+
   ids = @sharers.get(name) else return []
   ids.keys().sorted()
 }

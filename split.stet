@@ -6,8 +6,6 @@ part of aliasmap
 // split. Of `names`, an exclusive one becomes an alias, and a nickname stays a nickname.
 pub data Part<K: Key + Copy + Owned, V: Owned> { key: K, names: List<K> = [], value: V }
 
-fn Part.has(self, name: read K) -> Bool { name == @key or @names.has(name) }
-
 // Replaces the entry that a name reaches by one entry for each part, and returns the old one. Each
 // of its exclusive names has to be dealt to exactly one part, and each nickname to at least one.
 pub fn AliasMap.split(
@@ -19,18 +17,27 @@ pub fn AliasMap.split(
   check_deal(@by_id[id], parts)
 
   whole = @take_out(id)
-  for part in take parts { @add_part(whole, part) }
+  @add_parts(whole, parts)
   whole
 }
 
 fn check_deal<K: Key + Copy + Owned, V: Owned>(whole: Entry<K, V>, parts: [Part<K, V>])
     fails Refusal<K> {
-  // The position of a part that each name has been dealt to.
-  var dealt = Map<K, Int>()
+  claim succeeds == is_fair_deal(whole, parts)
+
+  var dealt = Set<K>()
   for at, part in parts {
-    if whole.nicknames.has(part.key) { fail :not_exclusive(part.key) }
-    deal(edit dealt, whole, part.key, at)
-    for name in part.names { deal(edit dealt, whole, name, at) }
+    invariant every name: K {
+      dealt.has(name) == any i in 0..at { parts[i].has(name) }
+    }
+
+    invariant every name in dealt { whole.role_of(name) is not none }
+    invariant every i in 0..at { whole.owns(parts[i].key) }
+    invariant shares_no_exclusive_name(whole, parts[..at])
+
+    check_part(whole, part, dealt)
+    dealt.add(part.key)
+    dealt.extend(part.names)
   }
 
   if not dealt.has(whole.key) { fail :not_dealt(whole.key) }
@@ -43,23 +50,77 @@ fn check_deal<K: Key + Copy + Owned, V: Owned>(whole: Entry<K, V>, parts: [Part<
   }
 }
 
-fn deal<K: Key + Copy + Owned, V: Owned>(
-  edit dealt: Map<K, Int>,
-  whole: Entry<K, V>,
-  name: read K,
-  at: Int,
-) fails Refusal<K> {
+// `dealt` has the names that went to earlier parts.
+fn check_part<K: Key + Copy + Owned, V: Owned>(whole: Entry<K, V>, part: Part<K, V>, dealt: Set<K>)
+    fails Refusal<K> {
+  claim succeeds
+    == (whole.owns(part.key) and every name: K {
+      if part.has(name) {
+        whole.role_of(name) is not none and not (whole.owns(name) and dealt.has(name))
+      }
+    })
+
+  if whole.nicknames.has(part.key) { fail :not_exclusive(part.key) }
+  check_name(whole, part.key, dealt)
+  for name in part.names { check_name(whole, name, dealt) }
+}
+
+fn check_name<K: Key + Copy + Owned, V: Owned>(whole: Entry<K, V>, name: read K, dealt: Set<K>)
+    fails Refusal<K> {
   if whole.role_of(name) is none { fail :not_its_name(name, whole.key) }
-  if whole.owns(name) and dealt.get(name) is some(earlier) and earlier != at {
-    fail :dealt_twice(name)
+  if whole.owns(name) and dealt.has(name) { fail :dealt_twice(name) }
+}
+
+fn AliasMap.add_parts(edit self, whole: Entry<K, V>, take parts: List<Part<K, V>>) {
+  proved require every part in parts { whole.owns(part.key) }
+  proved require shares_no_exclusive_name(whole, parts)
+  proved require every name: K { not (whole.owns(name) and @owners.has(name)) }
+  spec first = old @next_id
+  claim every at, part in old parts { @has_part(first + at, part, whole) }
+  claim every id: Id {
+    first <= id < first + (old parts).size or identical(@by_id.get(id), (old @by_id).get(id))
   }
 
-  dealt[name] = at
+  for at, part in take parts {
+    invariant @next_id == first + at
+    invariant every i in 0..at { @has_part(first + i, (old parts)[i], whole) }
+    invariant every id: Id {
+      first <= id < first + at or identical(@by_id.get(id), (old @by_id).get(id))
+    }
+
+    invariant every name: K {
+      if whole.owns(name) and @owners.has(name) {
+        any i in 0..at { (old parts)[i].has(name) }
+      }
+    }
+
+    @add_part(whole, part)
+  }
 }
 
 fn AliasMap.add_part(edit self, whole: Entry<K, V>, take part: Part<K, V>) {
-  id = @add_entry(part.key, take part.value)
-  for name in part.names {
+  proved require whole.owns(part.key)
+  proved require every name: K {
+    not (part.has(name) and whole.owns(name) and @owners.has(name))
+  }
+
+  claim @has_part(old @next_id, old part, whole)
+  claim @is_same_but(old self, old @next_id) and @next_id == old @next_id + 1
+  claim every name: K {
+    if @owners.has(name) { (old @owners).has(name) or (old part).has(name) }
+  }
+
+  spec before = part
+  Part { key, names, value } = take part
+  id = @add_entry(key, value)
+  for at, name in names {
+    invariant @is_same_but(old self, id) and @next_id == id + 1
+    invariant @by_id.has(id) and identical(@by_id[id].value, before.value)
+    invariant every other: K {
+      @role(id, other)
+        == if other == key or names[..at].has(other) { before.role_of(other, whole) } else { none }
+    }
+
     if whole.owns(name) { @give_alias(id, name) } else { @give_nickname(id, name) }
   }
 }
