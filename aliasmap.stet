@@ -31,6 +31,10 @@ pub type AliasMap<K: Key + Copy + Owned, V: Owned> {
       @nicknames.has(name, id) == (@by_id.has(id) and @by_id[id].nicknames.has(name))
     }
   }
+  // No exclusive name belongs to two entries.
+  claim every a: Id, b: Id, name: K {
+    if @by_id.has(a) and @by_id.has(b) and @by_id[a].owns(name) and @by_id[b].owns(name) { a == b }
+  }
 
 pub type Lookup<K: Key + Copy + Owned, V: Owned> =
   | found(read Entry<K, V>, Role)
@@ -130,6 +134,16 @@ pub fn AliasMap.entries(self) -> List<read Entry<K, V>> {
 
 // Stores a value as a new entry. It's refused if the key is another entry's exclusive name.
 pub fn AliasMap.insert(edit self, key: read K, take value: V) fails Refusal<K> {
+  spec id = old @next_id
+  claim fails == (old @owners).has(key)
+  claim if fails { identical(self, old self) } else { @is_same_but(old self, id) }
+  claim if succeeds { @picks(key, id) and identical(@by_id[id].value, old value) }
+  claim if succeeds {
+    every name: K {
+      @role(id, name) == if name == key { :key } else { none }
+    }
+  }
+
   if @owners.get(key) is some(owner) { fail :taken(key, @by_id[owner].key) }
   _ = @add_entry(key, value)
 }
@@ -137,6 +151,14 @@ pub fn AliasMap.insert(edit self, key: read K, take value: V) fails Refusal<K> {
 // Gives the entry that `name` reaches another exclusive name. It's refused if another entry owns
 // it.
 pub fn AliasMap.add_alias(edit self, name: read K, alias: read K) fails Refusal<K> {
+  claim if fails { identical(self, old self) } else { (old self).picks_one(name) }
+  claim every id: Id {
+    if (old self).picks(name, id) {
+      fails == ((old @owners).has(alias) and not (old @by_id)[id].owns(alias))
+        and (fails or (@changes_only_name(old self, id, alias) and @by_id[id].owns(alias)))
+    }
+  }
+
   id = @resolve(name)
   if @owners.get(alias) is some(owner) and owner != id { fail :taken(alias, @by_id[owner].key) }
   @give_alias(id, alias)
@@ -145,11 +167,39 @@ pub fn AliasMap.add_alias(edit self, name: read K, alias: read K) fails Refusal<
 // Gives the entry that `name` reaches a nickname, which other entries may have too. While another
 // entry owns that name, the nickname is hidden. A name that the entry already has keeps its role.
 pub fn AliasMap.add_nickname(edit self, name: read K, nickname: read K) fails Refusal<K> {
+  claim if fails { identical(self, old self) } else { (old self).picks_one(name) }
+  claim every id: Id {
+    if (old self).picks(name, id) {
+      succeeds
+        and @changes_only_name(old self, id, nickname)
+        and @role(id, nickname) == some((old self).role(id, nickname) else :nickname)
+    }
+  }
+
   @give_nickname(@resolve(name), nickname)
 }
 
 // Makes a name the preferred key of the entry that it reaches. The old key becomes an alias.
 pub fn AliasMap.promote(edit self, name: read K) fails Refusal<K> {
+  claim if fails { identical(self, old self) } else { (old self).picks_one(name) }
+  claim every id: Id {
+    if (old self).picks(name, id) {
+      succeeds and @changes_only_names_of(old self, id) and every other: K {
+        @role(id, other)
+          == if other == name {
+            :key
+          } else if other == (old @by_id)[id].key {
+            :alias
+          } else {
+            (old self).role(id, other)
+          }
+      }
+    }
+  }
+
+  // Every name still leads where it did.
+  claim every other: K, id: Id { @reaches(other, id) == (old self).reaches(other, id) }
+
   id = @resolve(name)
   @by_id[id].promote(name)
   @owners[name] = id
@@ -158,6 +208,14 @@ pub fn AliasMap.promote(edit self, name: read K) fails Refusal<K> {
 
 // Takes an alias or a nickname away from the entry that `name` reaches.
 pub fn AliasMap.remove_name(edit self, name: read K, unwanted: read K) fails Refusal<K> {
+  claim if fails { identical(self, old self) } else { (old self).picks_one(name) }
+  claim every id: Id {
+    if (old self).picks(name, id) {
+      succeeds == ((old self).role(id, unwanted) is some(:alias | :nickname))
+        and (fails or (@changes_only_name(old self, id, unwanted) and @role(id, unwanted) is none))
+    }
+  }
+
   id = @resolve(name)
   role = @by_id[id].role_of(unwanted) else fail :not_its_name(unwanted, @by_id[id].key)
   match role {
@@ -171,6 +229,21 @@ pub fn AliasMap.remove_name(edit self, name: read K, unwanted: read K) fails Ref
 
 // Removes the entry that a name reaches, with all of its names, and returns it.
 pub fn AliasMap.remove(edit self, name: read K) -> ignorable Entry<K, V> fails Refusal<K> {
+  claim if fails { identical(self, old self) } else { (old self).picks_one(name) }
+  claim every id: Id {
+    if (old self).picks(name, id) {
+      succeeds
+        and identical(result, (old @by_id)[id])
+        and not @by_id.has(id)
+        and @is_same_but(old self, id)
+    }
+  }
+
+  // Its exclusive names are free to use again.
+  claim if succeeds {
+    every freed: K { not (result.owns(freed) and @owners.has(freed)) }
+  }
+
   @take_out(@resolve(name))
 }
 
@@ -183,6 +256,34 @@ pub fn AliasMap.merge<K: Key + Copy + Owned, V: Owned, E>(
   absorbed: read K,
   combine: fn(V, V) -> V fails E,
 ) fails Refusal<K> | E {
+  claim if fails {
+    identical(self, old self)
+  } else {
+    (old self).picks_one(kept) and (old self).picks_one(absorbed)
+  }
+
+  claim every a: Id, b: Id {
+    if succeeds and (old self).picks(kept, a) and (old self).picks(absorbed, b) {
+      @is_merge_of(old self, a, b)
+    }
+  }
+
+  claim every a: Id, b: Id {
+    if a != b
+        and (old self).picks(kept, a)
+        and (old self).picks(absorbed, b)
+        and combine((old @by_id)[a].value, (old @by_id)[b].value) returns combined {
+      succeeds and identical(@by_id[a].value, combined)
+    }
+  }
+
+  // Every name that reached either entry reaches the combined one, and no other name does.
+  claim every a: Id, b: Id, name: K {
+    if succeeds and (old self).picks(kept, a) and (old self).picks(absorbed, b) {
+      @reaches(name, a) == ((old self).reaches(name, a) or (old self).reaches(name, b))
+    }
+  }
+
   id = @resolve(kept)
   other = @resolve(absorbed)
   if id == other { fail Refusal<K>.same_entry(@by_id[id].key) }
@@ -201,6 +302,7 @@ pub fn AliasMap.merge<K: Key + Copy + Owned, V: Owned, E>(
 
   @give_aliases(id, removed.aliases)
   @give_nicknames(id, removed.nicknames)
+  prove every name: K { @owners.has(name) == (old @owners).has(name) }
 }
 
 fn AliasMap.resolve(self, name: read K) -> Id fails Refusal<K> {
@@ -267,12 +369,20 @@ fn AliasMap.give_nickname(edit self, id: Id, nickname: read K) {
 
 fn AliasMap.give_aliases(edit self, id: Id, aliases: Set<K>) {
   proved require @by_id.has(id) and every alias in aliases { not @owners.has(alias) }
+  claim every name: K {
+    @owners.has(name) == (aliases.has(name) or (old @owners).has(name))
+  }
+
   claim @changes_only_names_of(old self, id)
   claim every name: K {
     @role(id, name) == if aliases.has(name) { :alias } else { (old self).role(id, name) }
   }
 
   for alias in aliases {
+    invariant every name: K {
+      @owners.has(name) == ((aliases.has(name) and not _rest.has(name)) or (old @owners).has(name))
+    }
+
     invariant @changes_only_names_of(old self, id)
     invariant every name: K {
       @role(id, name)
@@ -289,6 +399,7 @@ fn AliasMap.give_aliases(edit self, id: Id, aliases: Set<K>) {
 
 fn AliasMap.give_nicknames(edit self, id: Id, names: Set<K>) {
   proved require @by_id.has(id)
+  claim identical(@owners, old @owners)
   claim @changes_only_names_of(old self, id)
   claim every name: K {
     @role(id, name)

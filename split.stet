@@ -13,11 +13,35 @@ pub fn AliasMap.split(
   name: read K,
   take parts: List<Part<K, V>>,
 ) -> ignorable Entry<K, V> fails Refusal<K> {
+  spec first = old @next_id
+  claim if fails { identical(self, old self) } else { (old self).picks_one(name) }
+  claim every id: Id {
+    if (old self).picks(name, id) { succeeds == is_fair_deal((old @by_id)[id], old parts) }
+  }
+
+  claim every id: Id {
+    if succeeds and (old self).picks(name, id) {
+      identical(result, (old @by_id)[id]) and @is_split_of(old self, id, old parts)
+    }
+  }
+
+  // Every name that reached the entry reaches the parts that it was dealt to, and there is one.
+  claim every id: Id, other: K {
+    if succeeds and (old self).picks(name, id) and (old self).reaches(other, id) {
+      (any part in old parts { part.has(other) })
+        and every at, part in old parts { @reaches(other, first + at) == part.has(other) }
+    }
+  }
+
   id = @resolve(name)
   check_deal(@by_id[id], parts)
 
   whole = @take_out(id)
   @add_parts(whole, parts)
+  prove every other: K {
+    if @owners.has(other) { (old @owners).has(other) }
+  }
+
   whole
 }
 
@@ -76,6 +100,10 @@ fn AliasMap.add_parts(edit self, whole: Entry<K, V>, take parts: List<Part<K, V>
   proved require shares_no_exclusive_name(whole, parts)
   proved require every name: K { not (whole.owns(name) and @owners.has(name)) }
   spec first = old @next_id
+  claim every name: K {
+    if @owners.has(name) { (old @owners).has(name) or whole.owns(name) }
+  }
+
   claim every at, part in old parts { @has_part(first + at, part, whole) }
   claim every id: Id {
     first <= id < first + (old parts).size or identical(@by_id.get(id), (old @by_id).get(id))
@@ -83,6 +111,10 @@ fn AliasMap.add_parts(edit self, whole: Entry<K, V>, take parts: List<Part<K, V>
 
   for at, part in take parts {
     invariant @next_id == first + at
+    invariant every name: K {
+      if @owners.has(name) { (old @owners).has(name) or whole.owns(name) }
+    }
+
     invariant every i in 0..at { @has_part(first + i, (old parts)[i], whole) }
     invariant every id: Id {
       first <= id < first + at or identical(@by_id.get(id), (old @by_id).get(id))
@@ -107,7 +139,9 @@ fn AliasMap.add_part(edit self, whole: Entry<K, V>, take part: Part<K, V>) {
   claim @has_part(old @next_id, old part, whole)
   claim @is_same_but(old self, old @next_id) and @next_id == old @next_id + 1
   claim every name: K {
-    if @owners.has(name) { (old @owners).has(name) or (old part).has(name) }
+    if @owners.has(name) {
+      (old @owners).has(name) or ((old part).has(name) and whole.owns(name))
+    }
   }
 
   spec before = part

@@ -18,6 +18,10 @@ spec fn AliasMap.picks(self, name: read K, id: Id) -> Bool {
   @reaches(name, id) and every other: Id { other == id or not @reaches(name, other) }
 }
 
+spec fn AliasMap.picks_one(self, name: read K) -> Bool {
+  any id: Id { @picks(name, id) }
+}
+
 // Whether this very entry is in the map.
 spec fn AliasMap.holds(self, held: Entry<K, V>) -> Bool {
   @owners.get(held.key) is some(id) and @by_id.has(id) and identical(@by_id[id], held)
@@ -36,6 +40,47 @@ spec fn AliasMap.changes_only_names_of(self, before: AliasMap<K, V>, id: Id) -> 
     and @by_id.has(id)
     and before.by_id.has(id)
     and identical(@by_id[id].value, before.by_id[id].value)
+}
+
+// Whether a change did nothing but give, take or alter one name of one entry, and not its key.
+spec fn AliasMap.changes_only_name(self, before: AliasMap<K, V>, id: Id, name: read K) -> Bool {
+  @changes_only_names_of(before, id)
+    and @by_id[id].key == before.by_id[id].key
+    and every other: K { other == name or @role(id, other) == before.role(id, other) }
+}
+
+// What a name is to a merged entry, given what it was to each of the two.
+spec fn merged_role(kept: Role?, absorbed: Role?) -> Role? {
+  match (kept, absorbed) {
+    (some(:key), _) => :key
+    (some(:alias), _) | (_, some(:key | :alias)) => :alias
+    (none, none) => none
+    else => :nickname
+  }
+}
+
+spec fn AliasMap.is_merge_of(self, before: AliasMap<K, V>, kept: Id, absorbed: Id) -> Bool {
+  @by_id.has(kept)
+    and not @by_id.has(absorbed)
+    and (every name: K {
+      @role(kept, name) == merged_role(before.role(kept, name), before.role(absorbed, name))
+    })
+    and every id: Id {
+      id == kept or id == absorbed or identical(@by_id.get(id), before.by_id.get(id))
+    }
+}
+
+// The parts are new entries, numbered in order.
+spec fn AliasMap.is_split_of(self, before: AliasMap<K, V>, whole: Id, parts: [Part<K, V>]) -> Bool {
+  first = before.next_id
+  before.by_id.has(whole)
+    and not @by_id.has(whole)
+    and (every at, part in parts { @has_part(first + at, part, before.by_id[whole]) })
+    and every id: Id {
+      id == whole
+        or first <= id < first + parts.size
+        or identical(@by_id.get(id), before.by_id.get(id))
+    }
 }
 
 spec fn Part.has(self, name: read K) -> Bool { name == @key or @names.has(name) }
