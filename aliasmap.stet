@@ -3,7 +3,7 @@
 
 pub module
 
-part split, terms
+part split, steps, terms
 
 import ./entry
 import ./nicknames { Id, NicknameIndex }
@@ -11,6 +11,8 @@ import ./nicknames { Id, NicknameIndex }
 pub type Entry<K: Key + Copy + Owned, V: Owned> = entry.Entry<K, V>
 pub type Role = entry.Role
 
+// A call that takes a `name` accepts any name that reaches just one entry. Otherwise it's refused
+// as `:unknown` or `:ambiguous`.
 pub type AliasMap<K: Key + Copy + Owned, V: Owned> {
   by_id: Map<Id, Entry<K, V>>,
   owners: Map<K, Id>,
@@ -305,6 +307,7 @@ pub fn AliasMap.merge<K: Key + Copy + Owned, V: Owned, E>(
   prove every name: K { @owners.has(name) == (old @owners).has(name) }
 }
 
+// Returns the one entry that a name reaches, by the same rule as `lookup`.
 fn AliasMap.resolve(self, name: read K) -> Id fails Refusal<K> {
   claim if succeeds {
     @picks(name, result)
@@ -319,130 +322,4 @@ fn AliasMap.resolve(self, name: read K) -> Id fails Refusal<K> {
     [id] => id
     else => fail :ambiguous(name, ids.map(id => @by_id[id].key))
   }
-}
-
-fn AliasMap.add_entry(edit self, key: read K, take value: V) -> Id {
-  proved require not @owners.has(key)
-  claim result == old @next_id and @next_id == result + 1 and @is_same_but(old self, result)
-  claim @by_id.has(result) and identical(@by_id[result].value, old value)
-  claim every name: K {
-    @role(result, name) == if name == key { :key } else { none }
-  }
-
-  id = @next_id
-  @next_id += 1
-  @by_id[id] = Entry.new(key, value)
-  @owners[key] = id
-  id
-}
-
-fn AliasMap.give_alias(edit self, id: Id, alias: read K) {
-  proved require not @owners.has(alias) or @owners[alias] == id
-  claim every name: K {
-    @owners.has(name) == (name == alias or (old @owners).has(name))
-  }
-
-  claim @changes_only_names_of(old self, id)
-  claim every name: K {
-    @role(id, name)
-      == if name == alias and name != @by_id[id].key { :alias } else { (old self).role(id, name) }
-  }
-
-  @by_id[id].add_alias(alias)
-  @owners[alias] = id
-  @nicknames.remove(alias, id)
-}
-
-fn AliasMap.give_nickname(edit self, id: Id, nickname: read K) {
-  claim @changes_only_names_of(old self, id)
-  claim every name: K {
-    @role(id, name)
-      == if name == nickname and (old self).role(id, name) is none {
-        :nickname
-      } else {
-        (old self).role(id, name)
-      }
-  }
-
-  if @by_id[id].add_nickname(nickname) { @nicknames.add(nickname, id) }
-}
-
-fn AliasMap.give_aliases(edit self, id: Id, aliases: Set<K>) {
-  proved require @by_id.has(id) and every alias in aliases { not @owners.has(alias) }
-  claim every name: K {
-    @owners.has(name) == (aliases.has(name) or (old @owners).has(name))
-  }
-
-  claim @changes_only_names_of(old self, id)
-  claim every name: K {
-    @role(id, name) == if aliases.has(name) { :alias } else { (old self).role(id, name) }
-  }
-
-  for alias in aliases {
-    invariant every name: K {
-      @owners.has(name) == ((aliases.has(name) and not _rest.has(name)) or (old @owners).has(name))
-    }
-
-    invariant @changes_only_names_of(old self, id)
-    invariant every name: K {
-      @role(id, name)
-        == if aliases.has(name) and not _rest.has(name) {
-          :alias
-        } else {
-          (old self).role(id, name)
-        }
-    }
-
-    @give_alias(id, alias)
-  }
-}
-
-fn AliasMap.give_nicknames(edit self, id: Id, names: Set<K>) {
-  proved require @by_id.has(id)
-  claim identical(@owners, old @owners)
-  claim @changes_only_names_of(old self, id)
-  claim every name: K {
-    @role(id, name)
-      == if names.has(name) and (old self).role(id, name) is none {
-        :nickname
-      } else {
-        (old self).role(id, name)
-      }
-  }
-
-  for nickname in names {
-    invariant @changes_only_names_of(old self, id)
-    invariant every name: K {
-      @role(id, name)
-        == if names.has(name) and not _rest.has(name) and (old self).role(id, name) is none {
-          :nickname
-        } else {
-          (old self).role(id, name)
-        }
-    }
-
-    @give_nickname(id, nickname)
-  }
-}
-
-fn AliasMap.take_out(edit self, id: Id) -> Entry<K, V> {
-  claim (old @by_id).has(id) and identical(result, (old @by_id)[id])
-  claim not @by_id.has(id) and @is_same_but(old self, id) and @next_id == old @next_id
-  claim every name: K {
-    @owners.has(name) == ((old @owners).has(name) and not result.owns(name))
-  }
-
-  removed = @by_id.swap_remove(id) else panic("an id comes from an index")
-  @owners.swap_remove(removed.key)
-  remove_keys(edit @owners, removed.aliases)
-  @nicknames.remove_all(removed.nicknames, id)
-  removed
-}
-
-fn remove_keys<K: Key + Copy + Owned>(edit owners: Map<K, Id>, names: Set<K>) {
-  claim every name: K {
-    owners.get(name) == if names.has(name) { none } else { (old owners).get(name) }
-  }
-
-  for name in names { owners.swap_remove(name) }
 }
