@@ -3,6 +3,8 @@
 
 pub module
 
+must only panic explicitly
+
 part split, steps, terms
 
 import ./entry
@@ -91,6 +93,9 @@ pub fn AliasMap.size(self) -> Size { @by_id.size }
 // Returns the entry that a name reaches, and what the name is to it.
 pub fn AliasMap.lookup(self, name: read K) -> Lookup<K, V> {
   from self
+
+  // No name dangles.
+  claim never panics
 
   // The answer has just the entries that the name reaches.
   claim match result {
@@ -288,8 +293,8 @@ pub fn AliasMap.merge<K: Key + Copy + Owned, V: Owned, E>(
 
   id = @resolve(kept)
   other = @resolve(absorbed)
-  if id == other { fail Refusal<K>.same_entry(@by_id[id].key) }
-  @by_id[id].value = combine(@by_id[id].value, @by_id[other].value)
+  if id == other { fail Refusal<K>.same_entry(@at(id).key) }
+  @at(id).value = combine(@at(id).value, @at(other).value)
 
   removed = @take_out(other)
   prove not removed.aliases.has(removed.key)
@@ -320,6 +325,10 @@ fn AliasMap.resolve(self, name: read K) -> Id fails Refusal<K> {
   match ids {
     [] => fail :unknown(name)
     [id] => id
-    else => fail :ambiguous(name, ids.map(id => @by_id[id].key))
+    else => fail :ambiguous(name, ids.map(id => @at(id).key))
   }
+}
+
+fn AliasMap.at(self, id: Id) -> edit Entry<K, V> {
+  @by_id.get(id) else panic("an id comes from an index")
 }

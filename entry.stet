@@ -20,13 +20,21 @@ internal fn Entry.new(key: read K, take value: V) -> Entry<K, V> {
 
 // Returns what the name is to this entry, or none if it isn't one of its names.
 pub fn Entry.role_of(self, name: read K) -> Role? {
+  claim (result == :key) == (name == @key)
+  claim (result == :alias) == @aliases.has(name)
+  claim (result == :nickname) == @nicknames.has(name)
+
   if name == @key { return :key }
   if @aliases.has(name) { return :alias }
   if @nicknames.has(name) { :nickname } else { none }
 }
 
 // Whether the name is one of this entry's exclusive names.
-pub fn Entry.owns(self, name: read K) -> Bool { name == @key or @aliases.has(name) }
+pub fn Entry.owns(self, name: read K) -> Bool {
+  claim result == (@role_of(name) is some(:key | :alias))
+
+  name == @key or @aliases.has(name)
+}
 
 // A nickname becomes an alias, and the key stays the key.
 internal fn Entry.add_alias(edit self, name: read K) {

@@ -11,14 +11,14 @@ fn AliasMap.add_entry(edit self, key: read K, take value: V) -> Id {
   }
 
   id = @next_id
-  @next_id += 1
+  @next_id = id.checked_add(1) else panic("2^63 entries were made")
   @by_id[id] = Entry.new(key, value)
   @owners[key] = id
   id
 }
 
 fn AliasMap.give_alias(edit self, id: Id, alias: read K) {
-  proved require not @owners.has(alias) or @owners[alias] == id
+  proved require @by_id.has(id) and (not @owners.has(alias) or @owners[alias] == id)
   claim every name: K {
     @owners.has(name) == (name == alias or (old @owners).has(name))
   }
@@ -35,6 +35,7 @@ fn AliasMap.give_alias(edit self, id: Id, alias: read K) {
 }
 
 fn AliasMap.give_nickname(edit self, id: Id, nickname: read K) {
+  proved require @by_id.has(id)
   claim @changes_only_names_of(old self, id)
   claim every name: K {
     @role(id, name)
@@ -107,13 +108,14 @@ fn AliasMap.give_nicknames(edit self, id: Id, names: Set<K>) {
 }
 
 fn AliasMap.take_out(edit self, id: Id) -> Entry<K, V> {
-  claim (old @by_id).has(id) and identical(result, (old @by_id)[id])
+  proved require @by_id.has(id)
+  claim identical(result, (old @by_id)[id])
   claim not @by_id.has(id) and @is_same_but(old self, id) and @next_id == old @next_id
   claim every name: K {
     @owners.has(name) == ((old @owners).has(name) and not result.owns(name))
   }
 
-  removed = @by_id.swap_remove(id) else panic("an id comes from an index")
+  removed = @by_id.swap_remove(id) else never
   @owners.swap_remove(removed.key)
   remove_keys(edit @owners, removed.aliases)
   @nicknames.remove_all(removed.nicknames, id)
