@@ -91,7 +91,7 @@ pub fn AliasMap.new() -> AliasMap<K, V> {
 pub fn AliasMap.size(self) -> Size { @by_id.size }
 
 // Returns the entry that a name reaches, and what the name is to it.
-pub fn AliasMap.lookup(self, name: read K) -> Lookup<K, V> {
+pub fn AliasMap.lookup(self, name: K) -> Lookup<K, V> {
   from self
 
   // No name dangles.
@@ -130,9 +130,7 @@ pub fn AliasMap.lookup(self, name: read K) -> Lookup<K, V> {
 }
 
 // Returns the value itself and not a copy, so it can be changed in place.
-pub fn AliasMap.value(self, name: read K) -> edit V fails Refusal<K> {
-  @by_id[@resolve(name)].value
-}
+pub fn AliasMap.value(self, name: K) -> edit V fails Refusal<K> { @by_id[@resolve(name)].value }
 
 // Returns every entry, in no particular order. They're borrowed and not copied.
 pub fn AliasMap.entries(self) -> List<read Entry<K, V>> {
@@ -140,7 +138,7 @@ pub fn AliasMap.entries(self) -> List<read Entry<K, V>> {
 }
 
 // Stores a value as a new entry. It's refused if the key is another entry's exclusive name.
-pub fn AliasMap.insert(edit self, key: read K, take value: V) fails Refusal<K> {
+pub fn AliasMap.insert(edit self, key: K, take value: V) fails Refusal<K> {
   spec id = old @next_id
   claim fails == (old @owners).has(key)
   claim if fails { identical(self, old self) } else { @is_same_but(old self, id) }
@@ -157,7 +155,7 @@ pub fn AliasMap.insert(edit self, key: read K, take value: V) fails Refusal<K> {
 
 // Gives the entry that `name` reaches another exclusive name. It's refused if another entry owns
 // it.
-pub fn AliasMap.add_alias(edit self, name: read K, alias: read K) fails Refusal<K> {
+pub fn AliasMap.add_alias(edit self, name: K, alias: K) fails Refusal<K> {
   claim if fails { identical(self, old self) } else { (old self).picks_one(name) }
   claim every id: Id {
     if (old self).picks(name, id) {
@@ -173,7 +171,7 @@ pub fn AliasMap.add_alias(edit self, name: read K, alias: read K) fails Refusal<
 
 // Gives the entry that `name` reaches a nickname, which other entries may have too. While another
 // entry owns that name, the nickname is hidden. A name that the entry already has keeps its role.
-pub fn AliasMap.add_nickname(edit self, name: read K, nickname: read K) fails Refusal<K> {
+pub fn AliasMap.add_nickname(edit self, name: K, nickname: K) fails Refusal<K> {
   claim if fails { identical(self, old self) } else { (old self).picks_one(name) }
   claim every id: Id {
     if (old self).picks(name, id) {
@@ -187,7 +185,7 @@ pub fn AliasMap.add_nickname(edit self, name: read K, nickname: read K) fails Re
 }
 
 // Makes a name the preferred key of the entry that it reaches. The old key becomes an alias.
-pub fn AliasMap.promote(edit self, name: read K) fails Refusal<K> {
+pub fn AliasMap.promote(edit self, name: K) fails Refusal<K> {
   claim if fails { identical(self, old self) } else { (old self).picks_one(name) }
   claim every id: Id {
     if (old self).picks(name, id) {
@@ -214,7 +212,7 @@ pub fn AliasMap.promote(edit self, name: read K) fails Refusal<K> {
 }
 
 // Takes an alias or a nickname away from the entry that `name` reaches.
-pub fn AliasMap.remove_name(edit self, name: read K, unwanted: read K) fails Refusal<K> {
+pub fn AliasMap.remove_name(edit self, name: K, unwanted: K) fails Refusal<K> {
   claim if fails { identical(self, old self) } else { (old self).picks_one(name) }
   claim every id: Id {
     if (old self).picks(name, id) {
@@ -235,7 +233,7 @@ pub fn AliasMap.remove_name(edit self, name: read K, unwanted: read K) fails Ref
 }
 
 // Removes the entry that a name reaches, with all of its names, and returns it.
-pub fn AliasMap.remove(edit self, name: read K) -> ignorable Entry<K, V> fails Refusal<K> {
+pub fn AliasMap.remove(edit self, name: K) -> ignorable Entry<K, V> fails Refusal<K> {
   claim if fails { identical(self, old self) } else { (old self).picks_one(name) }
   claim every id: Id {
     if (old self).picks(name, id) {
@@ -259,8 +257,8 @@ pub fn AliasMap.remove(edit self, name: read K) -> ignorable Entry<K, V> fails R
 // `combine` fails, nothing changes.
 pub fn AliasMap.merge<K: Key + Copy + Owned, V: Owned, E>(
   edit self,
-  kept: read K,
-  absorbed: read K,
+  kept: K,
+  absorbed: K,
   combine: fn(V, V) -> V fails E,
 ) fails Refusal<K> | E {
   claim if fails {
@@ -313,7 +311,7 @@ pub fn AliasMap.merge<K: Key + Copy + Owned, V: Owned, E>(
 }
 
 // Returns the one entry that a name reaches, by the same rule as `lookup`.
-fn AliasMap.resolve(self, name: read K) -> Id fails Refusal<K> {
+fn AliasMap.resolve(self, name: K) -> Id fails Refusal<K> {
   claim if succeeds {
     @picks(name, result)
   } else {
@@ -325,7 +323,11 @@ fn AliasMap.resolve(self, name: read K) -> Id fails Refusal<K> {
   match ids {
     [] => fail :unknown(name)
     [id] => id
-    else => fail :ambiguous(name, ids.map(id => @at(id).key))
+    else => {
+      // It reaches two different entries, so it picks neither.
+      prove ids[0] != ids[1] and @reaches(name, ids[0]) and @reaches(name, ids[1])
+      fail :ambiguous(name, ids.map(id => @at(id).key))
+    }
   }
 }
 

@@ -7,7 +7,7 @@ fn units() -> AliasMap<Text, Int> {
 }
 
 // Describes a lookup in a few words, such as "meter by alias".
-fn AliasMap.describe<K: Key + Copy + Owned + Shown, V: Owned>(self, name: read K) -> Text {
+fn AliasMap.describe<K: Key + Copy + Owned + Shown, V: Owned>(self, name: K) -> Text {
   match @lookup(name) {
     :found(found, role) => "{found.key} by {role.name}"
     :ambiguous(candidates) => candidates.map(candidate => "{candidate.key}").join(" or ")
@@ -203,4 +203,30 @@ test "a split that would lose, share or invent a name changes nothing" {
   expect map.split("meter", [meter, part("metre", ["mi"])]) fails :not_its_name("mi", "meter")
   expect map.split("meter", [meter, part("m", ["metre"])]) fails :not_exclusive("m")
   expect map == nicknamed()
+}
+
+test "a refusal says which names it's about" {
+  ambiguous = Refusal<Text>.ambiguous("m", ["meter", "mile"])
+  taken = Refusal<Text>.taken("metre", "meter")
+  expect "{ambiguous}" == `the name m could mean any of ["meter", "mile"]`
+  expect "{taken}" == "the name metre already belongs to meter"
+}
+
+// This would run out of time if a change had to visit every entry, or every sharer of a nickname.
+test "many entries can share a nickname, and be merged, split and removed" {
+  count = 50_000
+  var map = AliasMap<Int, Int>.new()
+  for n in 0..count {
+    map.insert(n, 1)
+    map.add_nickname(n, -1)
+  }
+
+  expect map.lookup(-1) is :ambiguous(candidates) and candidates.size == count
+  for n in 1..count { map.merge(0, n, (kept, absorbed) => kept + absorbed) }
+  for n in 0..count { map.promote(n) }
+  expect map.size() == 1 and map.value(-1) == count
+
+  map.split(-1, List.filled_by(count, n => Part { key: n, names: [-1], value: n }))
+  for n in 0..count { expect map.remove(n).value == n }
+  expect map.size() == 0 and map.lookup(-1) is :missing
 }

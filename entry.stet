@@ -14,12 +14,12 @@ pub type Entry<K: Key + Copy + Owned, V: Owned> {
   claim not @aliases.has(@key) and not @nicknames.has(@key)
   claim every name in @aliases { not @nicknames.has(name) }
 
-internal fn Entry.new(key: read K, take value: V) -> Entry<K, V> {
+internal fn Entry.new(key: K, take value: V) -> Entry<K, V> {
   Entry { key, aliases: Set(), nicknames: Set(), value }
 }
 
 // Returns what the name is to this entry, or none if it isn't one of its names.
-pub fn Entry.role_of(self, name: read K) -> Role? {
+pub fn Entry.role_of(self, name: K) -> Role? {
   claim (result == :key) == (name == @key)
   claim (result == :alias) == @aliases.has(name)
   claim (result == :nickname) == @nicknames.has(name)
@@ -30,25 +30,25 @@ pub fn Entry.role_of(self, name: read K) -> Role? {
 }
 
 // Whether the name is one of this entry's exclusive names.
-pub fn Entry.owns(self, name: read K) -> Bool {
+pub fn Entry.owns(self, name: K) -> Bool {
   claim result == (@role_of(name) is some(:key | :alias))
 
   name == @key or @aliases.has(name)
 }
 
 // A nickname becomes an alias, and the key stays the key.
-internal fn Entry.add_alias(edit self, name: read K) {
+internal fn Entry.add_alias(edit self, name: K) {
   @nicknames.swap_remove(name)
   if name != @key { @aliases.add(name) }
 }
 
 // Returns false, and changes nothing, if the entry already has the name in any role.
-internal fn Entry.add_nickname(edit self, name: read K) -> Bool {
+internal fn Entry.add_nickname(edit self, name: K) -> Bool {
   not @owns(name) and @nicknames.add(name)
 }
 
 // Makes the name the key, and keeps the old key as an alias.
-internal fn Entry.promote(edit self, name: read K) {
+internal fn Entry.promote(edit self, name: K) {
   @aliases.add(@key)
   @aliases.swap_remove(name)
   @nicknames.swap_remove(name)
@@ -56,7 +56,7 @@ internal fn Entry.promote(edit self, name: read K) {
 }
 
 // Removes an alias or a nickname. The key is never removed.
-internal fn Entry.remove_name(edit self, name: read K) {
+internal fn Entry.remove_name(edit self, name: K) {
   @aliases.swap_remove(name)
   @nicknames.swap_remove(name)
 }

@@ -10,12 +10,12 @@ pub type NicknameIndex<K: Key + Copy + Owned> { sharers: Map<K, Set<Id>> }
 
 pub fn NicknameIndex.new() -> NicknameIndex<K> { NicknameIndex { sharers: Map() } }
 
-pub spec fn NicknameIndex.has(self, name: read K, id: Id) -> Bool {
+pub spec fn NicknameIndex.has(self, name: K, id: Id) -> Bool {
   @sharers.get(name) is some(ids) and ids.has(id)
 }
 
 // Returns the entries that have the nickname, oldest first.
-pub fn NicknameIndex.sharers_of(self, name: read K) -> List<Id> {
+pub fn NicknameIndex.sharers_of(self, name: K) -> List<Id> {
   claim every id: Id { result.has(id) == @has(name, id) }
   claim every i in 0..result.size {
     every j in 0..i { result[j] != result[i] }
@@ -25,11 +25,9 @@ pub fn NicknameIndex.sharers_of(self, name: read K) -> List<Id> {
   ids.keys().sorted()
 }
 
-pub fn NicknameIndex.add(edit self, name: read K, id: Id) {
-  @sharers.get_or_insert(name, Set()).add(id)
-}
+pub fn NicknameIndex.add(edit self, name: K, id: Id) { @sharers.get_or_insert(name, Set()).add(id) }
 
-pub fn NicknameIndex.remove(edit self, name: read K, id: Id) {
+pub fn NicknameIndex.remove(edit self, name: K, id: Id) {
   edit ids = @sharers.get(name) else return
   ids.swap_remove(id)
   if ids.is_empty() { @sharers.swap_remove(name) }

@@ -8,11 +8,8 @@ pub data Part<K: Key + Copy + Owned, V: Owned> { key: K, names: List<K> = [], va
 
 // Replaces the entry that a name reaches by one entry for each part, and returns the old one. Each
 // of its exclusive names has to be dealt to exactly one part, and each nickname to at least one.
-pub fn AliasMap.split(
-  edit self,
-  name: read K,
-  take parts: List<Part<K, V>>,
-) -> ignorable Entry<K, V> fails Refusal<K> {
+pub fn AliasMap.split(edit self, name: K, take parts: List<Part<K, V>>) -> ignorable Entry<K, V>
+    fails Refusal<K> {
   spec first = old @next_id
   claim if fails { identical(self, old self) } else { (old self).picks_one(name) }
   claim every id: Id {
@@ -89,7 +86,7 @@ fn check_part<K: Key + Copy + Owned, V: Owned>(whole: Entry<K, V>, part: Part<K,
   for name in part.names { check_name(whole, name, dealt) }
 }
 
-fn check_name<K: Key + Copy + Owned, V: Owned>(whole: Entry<K, V>, name: read K, dealt: Set<K>)
+fn check_name<K: Key + Copy + Owned, V: Owned>(whole: Entry<K, V>, name: K, dealt: Set<K>)
     fails Refusal<K> {
   if whole.role_of(name) is none { fail :not_its_name(name, whole.key) }
   if whole.owns(name) and dealt.has(name) { fail :dealt_twice(name) }

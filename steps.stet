@@ -2,7 +2,7 @@
 
 part of aliasmap
 
-fn AliasMap.add_entry(edit self, key: read K, take value: V) -> Id {
+fn AliasMap.add_entry(edit self, key: K, take value: V) -> Id {
   proved require not @owners.has(key)
   claim result == old @next_id and @next_id == result + 1 and @is_same_but(old self, result)
   claim @by_id.has(result) and identical(@by_id[result].value, old value)
@@ -17,7 +17,7 @@ fn AliasMap.add_entry(edit self, key: read K, take value: V) -> Id {
   id
 }
 
-fn AliasMap.give_alias(edit self, id: Id, alias: read K) {
+fn AliasMap.give_alias(edit self, id: Id, alias: K) {
   proved require @by_id.has(id) and (not @owners.has(alias) or @owners[alias] == id)
   claim every name: K {
     @owners.has(name) == (name == alias or (old @owners).has(name))
@@ -34,7 +34,7 @@ fn AliasMap.give_alias(edit self, id: Id, alias: read K) {
   @nicknames.remove(alias, id)
 }
 
-fn AliasMap.give_nickname(edit self, id: Id, nickname: read K) {
+fn AliasMap.give_nickname(edit self, id: Id, nickname: K) {
   proved require @by_id.has(id)
   claim @changes_only_names_of(old self, id)
   claim every name: K {

@@ -3,22 +3,22 @@
 part of aliasmap
 
 // What a name is to the entry with this id, if there's such an entry and it has that name.
-spec fn AliasMap.role(self, id: Id, name: read K) -> Role? {
+spec fn AliasMap.role(self, id: Id, name: K) -> Role? {
   if @by_id.has(id) { @by_id[id].role_of(name) } else { none }
 }
 
 // A name reaches the entry that owns it. If none does, it reaches all that have it as a nickname.
-spec fn AliasMap.reaches(self, name: read K, id: Id) -> Bool {
+spec fn AliasMap.reaches(self, name: K, id: Id) -> Bool {
   @by_id.has(id)
     and (@by_id[id].owns(name) or (@by_id[id].nicknames.has(name) and not @owners.has(name)))
 }
 
 // Whether a name reaches this entry and no other.
-spec fn AliasMap.picks(self, name: read K, id: Id) -> Bool {
+spec fn AliasMap.picks(self, name: K, id: Id) -> Bool {
   @reaches(name, id) and every other: Id { other == id or not @reaches(name, other) }
 }
 
-spec fn AliasMap.picks_one(self, name: read K) -> Bool {
+spec fn AliasMap.picks_one(self, name: K) -> Bool {
   any id: Id { @picks(name, id) }
 }
 
@@ -43,7 +43,7 @@ spec fn AliasMap.changes_only_names_of(self, before: AliasMap<K, V>, id: Id) -> 
 }
 
 // Whether a change did nothing but give, take or alter one name of one entry, and not its key.
-spec fn AliasMap.changes_only_name(self, before: AliasMap<K, V>, id: Id, name: read K) -> Bool {
+spec fn AliasMap.changes_only_name(self, before: AliasMap<K, V>, id: Id, name: K) -> Bool {
   @changes_only_names_of(before, id)
     and @by_id[id].key == before.by_id[id].key
     and every other: K { other == name or @role(id, other) == before.role(id, other) }
@@ -83,10 +83,10 @@ spec fn AliasMap.is_split_of(self, before: AliasMap<K, V>, whole: Id, parts: [Pa
     }
 }
 
-spec fn Part.has(self, name: read K) -> Bool { name == @key or @names.has(name) }
+spec fn Part.has(self, name: K) -> Bool { name == @key or @names.has(name) }
 
 // What a name of the whole entry is to this part of it.
-spec fn Part.role_of(self, name: read K, whole: Entry<K, V>) -> Role? {
+spec fn Part.role_of(self, name: K, whole: Entry<K, V>) -> Role? {
   if name == @key { return :key }
   if not @names.has(name) { return none }
   if whole.owns(name) { :alias } else { :nickname }
