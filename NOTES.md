@@ -13,3 +13,12 @@
 5. A split loses no name: each one goes to the parts that it was dealt to.
 6. Removal leaves no name dangling.
 7. A refused change changes nothing, and no change touches an entry that it wasn't about.
+
+## Other rules
+- Names are compared exactly. A caller who wants "Meter" to find "meter" folds the case first.
+- A name has one role in an entry. If it would get two, by an addition or a merge, the stronger stays: key, then alias, then nickname.
+- Adding a name that the entry already has is not an error, and nor is listing a name twice in one part of a split. Inserting a key that's in use is.
+- Making a nickname an alias or a key hides it for the other entries that share it.
+- Merging an entry with itself is refused, and `combine` isn't called.
+- For the order of candidates, a merged entry is as old as the one that was kept, and a split's parts are new, in the order given.
+- An entry's aliases and nicknames are in no particular order.

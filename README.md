@@ -1,2 +1,67 @@
 # aliasmap
-A Stet package: a map in which each value has one preferred key, any number of aliases, and nicknames that it may share with others.
+A Stet package for things that go by several names, such as units, commands and ingredients. Each value has one **preferred key**, any number of **aliases**, and **nicknames** that it may share with other entries. Keys and aliases are *exclusive*: each belongs to one entry, and beats any nickname.
+
+Add it to your project with `stet add PATH/TO/THIS/FOLDER local/aliasmap`, and then:
+
+```stet
+import local/aliasmap { AliasMap, Part }
+
+fn main() {
+  var units = AliasMap<Text, Int>.new()  // Each value is a length in millimeters.
+  units.insert("meter", 1000)
+  units.add_alias("meter", "metre")
+  units.insert("mile", 1_609_344)
+  units.add_nickname("meter", "m")
+  units.add_nickname("mile", "m")
+
+  for name in ["metre", "m", "yard"] {
+    match units.lookup(name) {
+      :found(unit, role) => Console.print("{unit.key} is {unit.value} mm, by its {role.name}")
+      :ambiguous(candidates) => Console.print(candidates.map(unit => unit.key).join(" or "))
+      :missing => Console.print("no such unit")
+    }
+  }
+
+  units.insert("nautical mile", 1_852_000)
+  units.merge("mile", "nautical mile", (kept, _absorbed) => kept)
+  units.split("mile", [
+    Part { key: "mile", names: ["m"], value: 1_609_344 },
+    Part { key: "nautical mile", value: 1_852_000 },
+  ])
+}
+```
+
+That prints `meter is 1000 mm, by its alias`, `meter or mile` and `no such unit`. demo/main.stet is a longer program to start from.
+
+## The calls
+A name can be any type that a Map's key can. Each call that picks an entry accepts any name that reaches just one, and otherwise fails with `:unknown` or `:ambiguous`. The failures are the cases of `Refusal`, and a call that fails changes nothing.
+
+| Call | What it does |
+|-|-|
+| `lookup(name)` | Gives `:found(entry, role)`, `:ambiguous(entries)` or `:missing`. The role is `:key`, `:alias` or `:nickname`, and candidates come oldest first. An entry has `key`, `aliases`, `nicknames` and `value`. |
+| `value(name)` | Gives the value itself, so `map.value("m") += 1` changes it. |
+| `size()`, `entries()` | Count or list the entries, in no particular order. |
+| `insert(key, value)` | Makes an entry. It fails with `:taken` if an entry owns the key. |
+| `add_alias(name, alias)` | Adds an exclusive name. It fails with `:taken` if another entry owns it. |
+| `add_nickname(name, nickname)` | Adds a nickname, which is hidden for as long as another entry owns that name. |
+| `promote(name)` | Makes that name its entry's preferred key. The old key becomes an alias. |
+| `remove_name(name, unwanted)` | Takes away an alias or a nickname, but not the preferred key. |
+| `remove(name)` | Removes the entry with all its names, and returns it. |
+| `merge(kept, absorbed, combine)` | Gives the first entry all the second's names, and the value that `combine` makes of the two. `combine` may fail. |
+| `split(name, parts)` | Replaces the entry by the parts, and returns the old one. Each exclusive name has to go to exactly one part, and each nickname to at least one. |
+
+Most calls take a few hash lookups. `remove`, `split` and `merge` also visit each name of the entry that goes away, so keep the larger entry when you merge many. An ambiguous nickname costs a sort of its candidates.
+
+## What's proved
+- No exclusive name belongs to two entries, and looking one up always gives its owner.
+- Any other lookup gives all the entries that have that nickname, and no others.
+- An entry has one preferred key, which isn't also its alias or nickname. Promotion doesn't change where any name leads.
+- A merge of two different entries succeeds if `combine` does, and stores its result. The names that then reach the combined entry are exactly those that reached either one.
+- A split succeeds exactly when its name picks one entry and the deal follows the rule above. Each name that reached the entry then reaches just the parts that it was dealt to, out of the new ones.
+- No name dangles: a lookup never panics, and gives only entries that are in the map. A removed entry's exclusive names are free again.
+- `insert`, and each call below it in the table, changes nothing if it fails, and otherwise alters no entry but those that it's about.
+
+The proofs are checked for Int names and for the demo's Text names, with Int values. They cover the calls that return. Two assumptions are checked at run time: that the index leads `merge`, or a refusal's list of candidates, to an entry that exists, and that fewer than 2^63 entries are ever made.
+
+## What's only tested
+The order of the candidates, that none is listed twice, `value`, `entries`, `size`, which `Refusal` a call fails with, and speed. The tests also compare the package with a plain list of entries, on random runs of every operation and on every two-way split of one entry.
