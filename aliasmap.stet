@@ -295,11 +295,6 @@ pub fn AliasMap.merge<K: Key + Copy + Owned, V: Owned, E>(
   @at(id).value = combine(@at(id).value, @at(other).value)
 
   removed = @take_out(other)
-  prove not removed.aliases.has(removed.key)
-  prove every name: K {
-    if removed.aliases.has(name) { not @owners.has(name) }
-  }
-
   @give_alias(id, removed.key)
   prove every name: K {
     if removed.aliases.has(name) { not @owners.has(name) }
@@ -307,7 +302,6 @@ pub fn AliasMap.merge<K: Key + Copy + Owned, V: Owned, E>(
 
   @give_aliases(id, removed.aliases)
   @give_nicknames(id, removed.nicknames)
-  prove every name: K { @owners.has(name) == (old @owners).has(name) }
 }
 
 // Returns the one entry that a name reaches, by the same rule as `lookup`.

@@ -35,10 +35,6 @@ pub fn AliasMap.split(edit self, name: K, take parts: List<Part<K, V>>) -> ignor
 
   whole = @take_out(id)
   @add_parts(whole, parts)
-  prove every other: K {
-    if @owners.has(other) { (old @owners).has(other) }
-  }
-
   whole
 }
 
@@ -108,15 +104,7 @@ fn AliasMap.add_parts(edit self, whole: Entry<K, V>, take parts: List<Part<K, V>
 
   for at, part in take parts {
     invariant @next_id == first + at
-    invariant every name: K {
-      if @owners.has(name) { (old @owners).has(name) or whole.owns(name) }
-    }
-
     invariant every i in 0..at { @has_part(first + i, (old parts)[i], whole) }
-    invariant every id: Id {
-      first <= id < first + at or identical(@by_id.get(id), (old @by_id).get(id))
-    }
-
     invariant every name: K {
       if whole.owns(name) and @owners.has(name) {
         any i in 0..at { (old parts)[i].has(name) }

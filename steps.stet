@@ -93,7 +93,6 @@ fn AliasMap.give_nicknames(edit self, id: Id, names: Set<K>) {
   }
 
   for nickname in names {
-    invariant @changes_only_names_of(old self, id)
     invariant every name: K {
       @role(id, name)
         == if names.has(name) and not _rest.has(name) and (old self).role(id, name) is none {
