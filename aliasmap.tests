@@ -205,11 +205,20 @@ test "a split that would lose, share or invent a name changes nothing" {
   expect map == nicknamed()
 }
 
+fn message(refusal: Refusal<Text>) -> Text { "{refusal}" }
+
 test "a refusal says which names it's about" {
-  ambiguous = Refusal<Text>.ambiguous("m", ["meter", "mile"])
-  taken = Refusal<Text>.taken("metre", "meter")
-  expect "{ambiguous}" == `the name m could mean any of ["meter", "mile"]`
-  expect "{taken}" == "the name metre already belongs to meter"
+  expect message(:unknown("inch")) == "no entry is called inch"
+  expect message(:ambiguous("m", ["meter", "mile"]))
+    == `the name m could mean any of ["meter", "mile"]`
+  expect message(:taken("metre", "meter")) == "the name metre already belongs to meter"
+  expect message(:not_its_name("metre", "mile")) == "metre isn't one of the names of mile"
+  expect message(:preferred_key("meter"))
+    == "meter is a preferred key, so promote another name before removing it"
+  expect message(:same_entry("meter")) == "meter can't be merged with itself"
+  expect message(:not_dealt("m")) == "the name m wasn't dealt to any part"
+  expect message(:dealt_twice("metre")) == "the exclusive name metre was dealt to two parts"
+  expect message(:not_exclusive("m")) == "m is only a nickname, so it can't be a part's key"
 }
 
 // This would run out of time if a change had to visit every entry, or every sharer of a nickname.
