@@ -18,6 +18,7 @@
 - Names are compared exactly. A caller who wants "Meter" to find "meter" folds the case first.
 - A name has one role in an entry. If it would get two, by an addition or a merge, the stronger stays: key, then alias, then nickname.
 - Adding a name that the entry already has is not an error, and nor is listing a name twice in one part of a split. Inserting a key that's in use is.
+- If a call could be refused for several reasons, a name that doesn't pick an entry comes first, and `kept` before `absorbed`. A deal with several faults is refused for any one of them.
 - Making a nickname an alias or a key hides it for the other entries that share it.
 - Merging an entry with itself is refused, and `combine` isn't called.
 - For the order of candidates, a merged entry is as old as the one that was kept, and a split's parts are new, in the order given.

@@ -67,6 +67,21 @@ test "an ambiguous nickname can't pick an entry" {
   expect map.value("m") fails :ambiguous("m", ["meter", "mile"])
   expect map.add_alias("m", "x") fails :ambiguous("m", ["meter", "mile"])
   expect map.add_nickname("m", "x") fails :ambiguous("m", ["meter", "mile"])
+  expect map.remove_name("m", "m") fails :ambiguous("m", ["meter", "mile"])
+  expect map.remove("m") fails :ambiguous("m", ["meter", "mile"])
+  expect map.merge("mile", "m", (a, _) => a) fails :ambiguous("m", ["meter", "mile"])
+  expect map.split("m", []) fails :ambiguous("m", ["meter", "mile"])
+  expect map == nicknamed()
+}
+
+test "an unknown name can't pick an entry" {
+  var map = nicknamed()
+  expect map.add_nickname("inch", "x") fails :unknown("inch")
+  expect map.promote("inch") fails :unknown("inch")
+  expect map.remove_name("inch", "m") fails :unknown("inch")
+  expect map.remove("inch") fails :unknown("inch")
+  expect map.merge("inch", "m", (a, _) => a) fails :unknown("inch")
+  expect map.split("inch", []) fails :unknown("inch")
   expect map == nicknamed()
 }
 

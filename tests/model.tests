@@ -1,12 +1,14 @@
 // Compares the package with a plain list of entries, oldest first, that has no indexes.
-import aliasmap { AliasMap, Entry, Part, Role }
+import aliasmap { AliasMap, Entry, Part, Refusal, Role }
 
 // With so few names, random steps often collide.
 type Name = a | b | c | d | e | f
 
 data Row { key: Name, aliases: List<Name> = [], nicknames: List<Name> = [], value: Text }
 type Model { rows: List<Row> = [] }
-data Refused {}
+
+// Only a bad deal can have several reasons, and then a split may give any of them.
+data Refused { reasons: List<Refusal<Name>> }
 
 type Step =
   | insert(Name)
@@ -23,7 +25,12 @@ fn Row.exclusive(self) -> List<Name> { [@key] + @aliases }
 
 fn Row.names(self) -> List<Name> { @exclusive() + @nicknames }
 
-fn Model.is_taken(self, name: Name) -> Bool { @rows.any(row => row.exclusive().has(name)) }
+fn refuse(reason: Refusal<Name>) -> never { fail Refused { reasons: [reason] } }
+
+// Returns the key of the row that has this exclusive name.
+fn Model.owner(self, name: Name) -> Name? {
+  @rows.first_where(row => row.exclusive().has(name))?.key
+}
 
 fn Model.reached(self, name: Name) -> List<Row> {
   owners = @rows.filter(row => row.exclusive().has(name))
@@ -31,8 +38,10 @@ fn Model.reached(self, name: Name) -> List<Row> {
 }
 
 fn Model.position(self, name: Name) -> Int {
-  [row] = @reached(name) else fail Refused {}
-  @rows.find(row) else panic("a row that's reached is in the list")
+  rows = @reached(name)
+  if rows.is_empty() { refuse(:unknown(name)) }
+  if rows.size > 1 { refuse(:ambiguous(name, rows.map(row => row.key))) }
+  @rows.find(rows[0]) else panic("a row that's reached is in the list")
 }
 
 // Keeps only the strongest role of each name.
@@ -45,12 +54,12 @@ fn Row.tidy(edit self) {
 fn Model.apply(edit self, step: Step, value: Str) {
   match step {
     :insert(key) => {
-      if @is_taken(key) { fail Refused {} }
+      if @owner(key) is some(owner) { refuse(:taken(key, owner)) }
       @rows.push(Row { key, value })
     }
     :add_alias(name, alias) => {
       at = @position(name)
-      if @is_taken(alias) and not @rows[at].exclusive().has(alias) { fail Refused {} }
+      if @owner(alias) is some(owner) and owner != @rows[at].key { refuse(:taken(alias, owner)) }
       @rows[at].aliases.push(alias)
     }
     :add_nickname(name, nickname) => @rows[@position(name)].nicknames.push(nickname)
@@ -61,7 +70,8 @@ fn Model.apply(edit self, step: Step, value: Str) {
     }
     :remove_name(name, unwanted) => {
       edit row = @rows[@position(name)]
-      if not (row.aliases + row.nicknames).has(unwanted) { fail Refused {} }
+      if unwanted == row.key { refuse(:preferred_key(unwanted)) }
+      if not row.names().has(unwanted) { refuse(:not_its_name(unwanted, row.key)) }
       row.aliases.retain(alias => alias != unwanted)
       row.nicknames.retain(nickname => nickname != unwanted)
     }
@@ -75,7 +85,7 @@ fn Model.apply(edit self, step: Step, value: Str) {
 }
 
 fn Model.merge(edit self, kept: Int, absorbed: Int) {
-  if kept == absorbed { fail Refused {} }
+  if kept == absorbed { refuse(:same_entry(@rows[kept].key)) }
   other = copy @rows[absorbed]
   @rows[kept].aliases += other.exclusive()
   @rows[kept].nicknames += other.nicknames
@@ -83,14 +93,26 @@ fn Model.merge(edit self, kept: Int, absorbed: Int) {
   _ = @rows.remove(absorbed)
 }
 
-fn Model.split(edit self, at: Int, parts: [Part<Name, Text>]) {
-  whole = copy @rows[at]
-  if parts.any(part => not whole.exclusive().has(part.key)) { fail Refused {} }
+// Lists everything that's wrong with a deal of this row's names.
+fn Row.faults_of(self, parts: [Part<Name, Text>]) -> List<Refusal<Name>> {
+  var faults = List<Refusal<Name>>()
   for name in Name.all {
     times = parts.count(part => part.key == name or part.names.has(name))
-    if (times > 0) != whole.names().has(name) { fail Refused {} }
-    if times > 1 and whole.exclusive().has(name) { fail Refused {} }
+    if times == 0 and @names().has(name) { faults.push(:not_dealt(name)) }
+    if times > 0 and not @names().has(name) { faults.push(:not_its_name(name, @key)) }
+    if times > 1 and @exclusive().has(name) { faults.push(:dealt_twice(name)) }
+    if @nicknames.has(name) and parts.any(part => part.key == name) {
+      faults.push(:not_exclusive(name))
+    }
   }
+
+  faults
+}
+
+fn Model.split(edit self, at: Int, parts: [Part<Name, Text>]) {
+  whole = copy @rows[at]
+  reasons = whole.faults_of(parts)
+  if not reasons.is_empty() { fail Refused { reasons } }
 
   _ = @rows.remove(at)
   for part in parts {
@@ -133,10 +155,10 @@ fn Row.role_of(self, name: Name) -> Role {
 
 // Takes a step in both, and compares everything that a caller can see.
 fn step_both(edit map: AliasMap<Name, Text>, edit model: Model, step: Step, value: Str) {
-  var was_refused = false, should_be_refused = false
-  apply(edit map, step, value) catch _ { was_refused = true }
-  model.apply(step, value) catch _ { should_be_refused = true }
-  expect was_refused == should_be_refused
+  var refusal: Refusal<Name>? = none, reasons = List<Refusal<Name>>()
+  apply(edit map, step, value) catch given { refusal = given }
+  model.apply(step, value) catch refused { reasons = refused.reasons }
+  if refusal is some(given) { expect reasons.has(given) } else { expect reasons.is_empty() }
 
   rows = map.entries().map(entry => row_of(entry))
   expect map.size() == model.rows.size
