@@ -51,7 +51,9 @@ fn Row.tidy(edit self) {
   @nicknames = Name.all.filter(name => not @exclusive().has(name) and @nicknames.has(name))
 }
 
-fn Model.apply(edit self, step: Step, value: Str) {
+// Returns the row that a removal or a split gives back.
+fn Model.apply(edit self, step: Step, value: Str) -> Row? {
+  var returned: Row? = none
   match step {
     :insert(key) => {
       if @owner(key) is some(owner) { refuse(:taken(key, owner)) }
@@ -75,13 +77,14 @@ fn Model.apply(edit self, step: Step, value: Str) {
       row.aliases.retain(alias => alias != unwanted)
       row.nicknames.retain(nickname => nickname != unwanted)
     }
-    :remove(name) => _ = @rows.remove(@position(name))
+    :remove(name) => returned = @rows.remove(@position(name))
     :edit_value(name) => @rows[@position(name)].value = value
     :merge(kept, absorbed) => @merge(@position(kept), @position(absorbed))
-    :split(name, hands) => @split(@position(name), parts_of(hands, value))
+    :split(name, hands) => returned = @split(@position(name), parts_of(hands, value))
   }
 
   for edit row in @rows { row.tidy() }
+  returned
 }
 
 fn Model.merge(edit self, kept: Int, absorbed: Int) {
@@ -109,7 +112,7 @@ fn Row.faults_of(self, parts: [Part<Name, Text>]) -> List<Refusal<Name>> {
   faults
 }
 
-fn Model.split(edit self, at: Int, parts: [Part<Name, Text>]) {
+fn Model.split(edit self, at: Int, parts: [Part<Name, Text>]) -> Row {
   whole = copy @rows[at]
   reasons = whole.faults_of(parts)
   if not reasons.is_empty() { fail Refused { reasons } }
@@ -120,24 +123,28 @@ fn Model.split(edit self, at: Int, parts: [Part<Name, Text>]) {
     nicknames = part.names.filter(name => whole.nicknames.has(name))
     @rows.push(Row { key: part.key, aliases, nicknames, value: part.value })
   }
+
+  whole
 }
 
 fn parts_of(hands: [(Name, List<Name>)], value: Str) -> List<Part<Name, Text>> {
   hands.map(((key, names)) => Part { key, names, value: "{value}{key}" })
 }
 
-fn apply(edit map: AliasMap<Name, Text>, step: Step, value: Str) {
+fn apply(edit map: AliasMap<Name, Text>, step: Step, value: Str) -> Row? {
   match step {
     :insert(key) => map.insert(key, value)
     :add_alias(name, alias) => map.add_alias(name, alias)
     :add_nickname(name, nickname) => map.add_nickname(name, nickname)
     :promote(name) => map.promote(name)
     :remove_name(name, unwanted) => map.remove_name(name, unwanted)
-    :remove(name) => _ = map.remove(name)
+    :remove(name) => return row_of(map.remove(name))
     :edit_value(name) => map.value(name) = value
     :merge(kept, absorbed) => map.merge(kept, absorbed, (first, second) => "{first}+{second}")
-    :split(name, hands) => _ = map.split(name, parts_of(hands, value))
+    :split(name, hands) => return row_of(map.split(name, parts_of(hands, value)))
   }
+
+  none
 }
 
 fn row_of(entry: Entry<Name, Text>) -> Row {
@@ -156,8 +163,10 @@ fn Row.role_of(self, name: Name) -> Role {
 // Takes a step in both, and compares everything that a caller can see.
 fn step_both(edit map: AliasMap<Name, Text>, edit model: Model, step: Step, value: Str) {
   var refusal: Refusal<Name>? = none, reasons = List<Refusal<Name>>()
-  apply(edit map, step, value) catch given { refusal = given }
-  model.apply(step, value) catch refused { reasons = refused.reasons }
+  var returned: Row? = none, should_return: Row? = none
+  { returned = apply(edit map, step, value) } catch given { refusal = given }
+  { should_return = model.apply(step, value) } catch refused { reasons = refused.reasons }
+  expect returned == should_return
   if refusal is some(given) { expect reasons.has(given) } else { expect reasons.is_empty() }
 
   rows = map.entries().map(entry => row_of(entry))
@@ -170,6 +179,13 @@ fn step_both(edit map: AliasMap<Name, Text>, edit model: Model, step: Step, valu
       :found(entry, role) => expect reached == [row_of(entry)] and role == reached[0].role_of(name)
       :ambiguous(entries) =>
         expect entries.size > 1 and reached == entries.map(entry => row_of(entry))
+    }
+
+    keys = reached.map(row => row.key)
+    match reached {
+      [] => expect map.value(name) fails :unknown(name)
+      [row] => expect map.value(name) == row.value
+      else => expect map.value(name) fails :ambiguous(name, keys)
     }
   }
 }
