@@ -186,6 +186,27 @@ test "a merge that's refused, or whose function fails, changes nothing" {
   expect map == nicknamed()
 }
 
+// Returns the values that each call of `combine` was given, whether or not the merge succeeded.
+fn combine_calls(kept: Str, absorbed: Str, should_fail: Bool) -> List<(Int, Int)> {
+  var map = nicknamed(), calls = List<(Int, Int)>()
+  map.merge(kept, absorbed, (a, b) => {
+    calls.push((a, b))
+    if should_fail { fail Mismatch {} }
+    a
+  }) catch _ {}
+
+  calls
+}
+
+test "a merge calls its function once, with the kept value first" {
+  expect combine_calls("metre", "mi", each(false, true)) == [(1000, 1_609_344)]
+}
+
+test "a merge that's refused doesn't call its function" {
+  expect combine_calls("meter", each("meter", "metre", "m", "inch"), false).is_empty()
+  expect combine_calls(each("mi", "m", "inch"), "mile", false).is_empty()
+}
+
 fn part(key: Str, names: List<Text> = []) -> Part<Text, Int> {
   Part { key, names, value: key.size }
 }
