@@ -111,6 +111,11 @@ pub fn AliasMap.lookup(self, name: K) -> Lookup<K, V> {
       }
   }
 
+  // The candidates come oldest first, and none comes twice.
+  claim if result is :ambiguous(candidates) {
+    every i in 0..candidates.size, j in 0..i { @is_older(candidates[j].key, candidates[i].key) }
+  }
+
   // An exclusive name is never ambiguous, and never leads to another entry.
   claim every _, held in @by_id {
     if held.owns(name) { result is :found(found, _) and identical(found, held) }

@@ -18,7 +18,7 @@ pub spec fn NicknameIndex.has(self, name: K, id: Id) -> Bool {
 pub fn NicknameIndex.sharers_of(self, name: K) -> List<Id> {
   claim every id: Id { result.has(id) == @has(name, id) }
   claim every i in 0..result.size {
-    every j in 0..i { result[j] != result[i] }
+    every j in 0..i { result[j] < result[i] }
   }
 
   ids = @sharers.get(name) else return []

@@ -27,6 +27,11 @@ spec fn AliasMap.holds(self, held: Entry<K, V>) -> Bool {
   @owners.get(held.key) is some(id) and @by_id.has(id) and identical(@by_id[id], held)
 }
 
+// Compares the entries that own two names. An entry's id is greater than that of any before it.
+spec fn AliasMap.is_older(self, name: K, other: K) -> Bool {
+  @owners.has(name) and @owners.has(other) and @owners[name] < @owners[other]
+}
+
 // Whether a change made, removed or altered no entry but this one.
 spec fn AliasMap.is_same_but(self, before: AliasMap<K, V>, id: Id) -> Bool {
   every other: Id {
