@@ -146,6 +146,7 @@ pub fn AliasMap.entries(self) -> List<read Entry<K, V>> {
 pub fn AliasMap.insert(edit self, key: K, take value: V) fails Refusal<K> {
   spec id = old @next_id
   claim fails == (old @owners).has(key)
+  claim if fails refusal { (old self).is_taken(key, refusal) }
   claim if fails { identical(self, old self) } else { @is_same_but(old self, id) }
   claim if succeeds { @picks(key, id) and identical(@by_id[id].value, old value) }
   claim if succeeds {
@@ -162,6 +163,14 @@ pub fn AliasMap.insert(edit self, key: K, take value: V) fails Refusal<K> {
 // it.
 pub fn AliasMap.add_alias(edit self, name: K, alias: K) fails Refusal<K> {
   claim if fails { identical(self, old self) } else { (old self).picks_one(name) }
+  claim if fails refusal {
+    if (old self).picks_one(name) {
+      (old self).is_taken(alias, refusal)
+    } else {
+      (old self).cannot_pick(name, refusal)
+    }
+  }
+
   claim every id: Id {
     if (old self).picks(name, id) {
       fails == ((old @owners).has(alias) and not (old @by_id)[id].owns(alias))
@@ -178,6 +187,7 @@ pub fn AliasMap.add_alias(edit self, name: K, alias: K) fails Refusal<K> {
 // entry owns that name, the nickname is hidden. A name that the entry already has keeps its role.
 pub fn AliasMap.add_nickname(edit self, name: K, nickname: K) fails Refusal<K> {
   claim if fails { identical(self, old self) } else { (old self).picks_one(name) }
+  claim if fails refusal { (old self).cannot_pick(name, refusal) }
   claim every id: Id {
     if (old self).picks(name, id) {
       succeeds
@@ -192,6 +202,7 @@ pub fn AliasMap.add_nickname(edit self, name: K, nickname: K) fails Refusal<K> {
 // Makes a name the preferred key of the entry that it reaches. The old key becomes an alias.
 pub fn AliasMap.promote(edit self, name: K) fails Refusal<K> {
   claim if fails { identical(self, old self) } else { (old self).picks_one(name) }
+  claim if fails refusal { (old self).cannot_pick(name, refusal) }
   claim every id: Id {
     if (old self).picks(name, id) {
       succeeds and @changes_only_names_of(old self, id) and every other: K {
@@ -219,6 +230,21 @@ pub fn AliasMap.promote(edit self, name: K) fails Refusal<K> {
 // Takes an alias or a nickname away from the entry that `name` reaches.
 pub fn AliasMap.remove_name(edit self, name: K, unwanted: K) fails Refusal<K> {
   claim if fails { identical(self, old self) } else { (old self).picks_one(name) }
+  claim if fails refusal and not (old self).picks_one(name) {
+    (old self).cannot_pick(name, refusal)
+  }
+
+  claim every id, held in old @by_id {
+    if fails refusal and (old self).picks(name, id) {
+      refusal
+        == if unwanted == held.key {
+          :preferred_key(unwanted)
+        } else {
+          :not_its_name(unwanted, held.key)
+        }
+    }
+  }
+
   claim every id: Id {
     if (old self).picks(name, id) {
       succeeds == ((old self).role(id, unwanted) is some(:alias | :nickname))
@@ -240,6 +266,7 @@ pub fn AliasMap.remove_name(edit self, name: K, unwanted: K) fails Refusal<K> {
 // Removes the entry that a name reaches, with all of its names, and returns it.
 pub fn AliasMap.remove(edit self, name: K) -> ignorable Entry<K, V> fails Refusal<K> {
   claim if fails { identical(self, old self) } else { (old self).picks_one(name) }
+  claim if fails refusal { (old self).cannot_pick(name, refusal) }
   claim every id: Id {
     if (old self).picks(name, id) {
       succeeds
@@ -270,6 +297,18 @@ pub fn AliasMap.merge<K: Key + Copy + Owned, V: Owned, E>(
     identical(self, old self)
   } else {
     (old self).picks_one(kept) and (old self).picks_one(absorbed)
+  }
+
+  claim if not (old self).picks_one(kept) {
+    fails Refusal(refusal) and (old self).cannot_pick(kept, refusal)
+  } else if not (old self).picks_one(absorbed) {
+    fails Refusal(refusal) and (old self).cannot_pick(absorbed, refusal)
+  }
+
+  claim every id, held in old @by_id {
+    if (old self).picks(kept, id) and (old self).picks(absorbed, id) {
+      fails :same_entry(key) and key == held.key
+    }
   }
 
   claim every a: Id, b: Id {
@@ -316,6 +355,8 @@ fn AliasMap.resolve(self, name: K) -> Id fails Refusal<K> {
   } else {
     every id: Id { not @picks(name, id) }
   }
+
+  claim if fails refusal { @cannot_pick(name, refusal) }
 
   if @owners.get(name) is some(id) { return id }
   ids = @nicknames.sharers_of(name)

@@ -12,6 +12,14 @@ pub fn AliasMap.split(edit self, name: K, take parts: List<Part<K, V>>) -> ignor
     fails Refusal<K> {
   spec first = old @next_id
   claim if fails { identical(self, old self) } else { (old self).picks_one(name) }
+  claim if fails refusal and not (old self).picks_one(name) {
+    (old self).cannot_pick(name, refusal)
+  }
+
+  claim every id, held in old @by_id {
+    if fails refusal and (old self).picks(name, id) { is_fault_of_deal(held, old parts, refusal) }
+  }
+
   claim every id: Id {
     if (old self).picks(name, id) { succeeds == is_fair_deal((old @by_id)[id], old parts) }
   }
@@ -41,6 +49,7 @@ pub fn AliasMap.split(edit self, name: K, take parts: List<Part<K, V>>) -> ignor
 fn check_deal<K: Key + Copy + Owned, V: Owned>(whole: Entry<K, V>, parts: [Part<K, V>])
     fails Refusal<K> {
   claim succeeds == is_fair_deal(whole, parts)
+  claim if fails refusal { is_fault_of_deal(whole, parts, refusal) }
 
   var dealt = Set<K>()
   for at, part in parts {
@@ -76,6 +85,16 @@ fn check_part<K: Key + Copy + Owned, V: Owned>(whole: Entry<K, V>, part: Part<K,
         whole.role_of(name) is not none and not (whole.owns(name) and dealt.has(name))
       }
     })
+
+  claim if fails refusal {
+    match refusal {
+      :not_exclusive(name) => name == part.key and whole.nicknames.has(name)
+      :not_its_name(name, key) =>
+        part.has(name) and whole.role_of(name) is none and key == whole.key
+      :dealt_twice(name) => part.has(name) and whole.owns(name) and dealt.has(name)
+      else => false
+    }
+  }
 
   if whole.nicknames.has(part.key) { fail :not_exclusive(part.key) }
   check_name(whole, part.key, dealt)

@@ -32,6 +32,37 @@ spec fn AliasMap.is_older(self, name: K, other: K) -> Bool {
   @owners.has(name) and @owners.has(other) and @owners[name] < @owners[other]
 }
 
+// Whether this is the preferred key of the entry with this id.
+spec fn AliasMap.is_key_of(self, key: K, id: Id) -> Bool {
+  @by_id.has(id) and @by_id[id].key == key
+}
+
+// Whether these are the preferred keys of just the entries that a name reaches, oldest first.
+spec fn AliasMap.are_candidates(self, name: K, keys: [K]) -> Bool {
+  (every key in keys {
+    @owners.has(key) and @is_key_of(key, @owners[key]) and @reaches(name, @owners[key])
+  })
+    and (every id, held in @by_id { not @reaches(name, id) or keys.has(held.key) })
+    and every i in 0..keys.size, j in 0..i { @is_older(keys[j], keys[i]) }
+}
+
+// Whether the refusal says truly why a name picks no entry.
+spec fn AliasMap.cannot_pick(self, name: K, refusal: Refusal<K>) -> Bool {
+  match refusal {
+    :unknown(given) => given == name and every id: Id { not @reaches(name, id) }
+    :ambiguous(given, keys) => given == name and keys.size >= 2 and @are_candidates(name, keys)
+    else => false
+  }
+}
+
+// Whether the refusal says truly which entry owns a name.
+spec fn AliasMap.is_taken(self, name: K, refusal: Refusal<K>) -> Bool {
+  refusal is :taken(given, owner)
+    and given == name
+    and @owners.has(name)
+    and @is_key_of(owner, @owners[name])
+}
+
 // Whether a change made, removed or altered no entry but this one.
 spec fn AliasMap.is_same_but(self, before: AliasMap<K, V>, id: Id) -> Bool {
   every other: Id {
@@ -122,5 +153,24 @@ spec fn shares_no_exclusive_name<K: Key + Copy + Owned, V: Owned>(
 ) -> Bool {
   every i in 0..parts.size, j in 0..i, name: K {
     not (whole.owns(name) and parts[i].has(name) and parts[j].has(name))
+  }
+}
+
+// Whether the refusal names something that's really wrong with the deal.
+spec fn is_fault_of_deal<K: Key + Copy + Owned, V: Owned>(
+  whole: Entry<K, V>,
+  parts: [Part<K, V>],
+  refusal: Refusal<K>,
+) -> Bool {
+  match refusal {
+    :not_dealt(name) => whole.role_of(name) is not none
+      and every part in parts { not part.has(name) }
+    :not_its_name(name, key) => key == whole.key
+      and whole.role_of(name) is none
+      and any part in parts { part.has(name) }
+    :not_exclusive(name) => whole.nicknames.has(name) and any part in parts { part.key == name }
+    :dealt_twice(name) => whole.owns(name)
+      and any i in 0..parts.size, j in 0..i { parts[i].has(name) and parts[j].has(name) }
+    else => false
   }
 }
