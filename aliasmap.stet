@@ -144,6 +144,7 @@ pub fn AliasMap.entries(self) -> List<read Entry<K, V>> {
 
 // Stores a value as a new entry. It's refused if the key is another entry's exclusive name.
 pub fn AliasMap.insert(edit self, key: K, take value: V) fails Refusal<K> {
+  claim never panics except [out_of_ids]
   spec id = old @next_id
   claim fails == (old @owners).has(key)
   claim if fails refusal { (old self).is_taken(key, refusal) }
@@ -162,6 +163,7 @@ pub fn AliasMap.insert(edit self, key: K, take value: V) fails Refusal<K> {
 // Gives the entry that `name` reaches another exclusive name. It's refused if another entry owns
 // it.
 pub fn AliasMap.add_alias(edit self, name: K, alias: K) fails Refusal<K> {
+  claim never panics
   claim if fails { identical(self, old self) } else { (old self).picks_one(name) }
   claim if fails refusal {
     if (old self).picks_one(name) {
@@ -186,6 +188,7 @@ pub fn AliasMap.add_alias(edit self, name: K, alias: K) fails Refusal<K> {
 // Gives the entry that `name` reaches a nickname, which other entries may have too. While another
 // entry owns that name, the nickname is hidden. A name that the entry already has keeps its role.
 pub fn AliasMap.add_nickname(edit self, name: K, nickname: K) fails Refusal<K> {
+  claim never panics
   claim if fails { identical(self, old self) } else { (old self).picks_one(name) }
   claim if fails refusal { (old self).cannot_pick(name, refusal) }
   claim every id: Id {
@@ -201,6 +204,7 @@ pub fn AliasMap.add_nickname(edit self, name: K, nickname: K) fails Refusal<K> {
 
 // Makes a name the preferred key of the entry that it reaches. The old key becomes an alias.
 pub fn AliasMap.promote(edit self, name: K) fails Refusal<K> {
+  claim never panics
   claim if fails { identical(self, old self) } else { (old self).picks_one(name) }
   claim if fails refusal { (old self).cannot_pick(name, refusal) }
   claim every id: Id {
@@ -229,6 +233,7 @@ pub fn AliasMap.promote(edit self, name: K) fails Refusal<K> {
 
 // Takes an alias or a nickname away from the entry that `name` reaches.
 pub fn AliasMap.remove_name(edit self, name: K, unwanted: K) fails Refusal<K> {
+  claim never panics
   claim if fails { identical(self, old self) } else { (old self).picks_one(name) }
   claim if fails refusal and not (old self).picks_one(name) {
     (old self).cannot_pick(name, refusal)
@@ -265,6 +270,7 @@ pub fn AliasMap.remove_name(edit self, name: K, unwanted: K) fails Refusal<K> {
 
 // Removes the entry that a name reaches, with all of its names, and returns it.
 pub fn AliasMap.remove(edit self, name: K) -> ignorable Entry<K, V> fails Refusal<K> {
+  claim never panics
   claim if fails { identical(self, old self) } else { (old self).picks_one(name) }
   claim if fails refusal { (old self).cannot_pick(name, refusal) }
   claim every id: Id {
@@ -366,11 +372,17 @@ fn AliasMap.resolve(self, name: K) -> Id fails Refusal<K> {
     else => {
       // It reaches two different entries, so it picks neither.
       prove ids[0] != ids[1] and @reaches(name, ids[0]) and @reaches(name, ids[1])
-      fail :ambiguous(name, ids.map(id => @at(id).key))
+      keys = ids.map(id => @at(id).key)
+
+      // Each key leads back to its own id, so the keys have the ids' order.
+      prove every i, id in ids { @is_key_of(keys[i], id) and @owners.get(keys[i]) == id }
+      fail :ambiguous(name, keys)
     }
   }
 }
 
+// A plain index would leave a guard in `merge`, since no claim can remove one from code that takes
+// an importer's closure.
 fn AliasMap.at(self, id: Id) -> edit Entry<K, V> {
   @by_id.get(id) else panic("an id comes from an index")
 }
