@@ -82,13 +82,18 @@ Refusal<K: Key + Copy + Owned + Shown> is Shown {
 }
 
 pub fn AliasMap.new() -> AliasMap<K, V> {
+  claim never panics
   claim result.size() == 0
 
   AliasMap { by_id: Map(), owners: Map(), nicknames: NicknameIndex.new(), next_id: 0 }
 }
 
 // Returns the number of entries.
-pub fn AliasMap.size(self) -> Size { @by_id.size }
+pub fn AliasMap.size(self) -> Size {
+  claim never panics
+
+  @by_id.size
+}
 
 // Returns the entry that a name reaches, and what the name is to it.
 pub fn AliasMap.lookup(self, name: K) -> Lookup<K, V> {
@@ -135,10 +140,21 @@ pub fn AliasMap.lookup(self, name: K) -> Lookup<K, V> {
 }
 
 // Returns the value itself and not a copy, so it can be changed in place.
-pub fn AliasMap.value(self, name: K) -> edit V fails Refusal<K> { @by_id[@resolve(name)].value }
+pub fn AliasMap.value(self, name: K) -> edit V fails Refusal<K> { @at(@resolve(name)).value }
 
 // Returns every entry, in no particular order. They're borrowed and not copied.
 pub fn AliasMap.entries(self) -> List<read Entry<K, V>> {
+  claim never panics
+  claim result.size == @size()
+
+  // It lists each entry once, and nothing else.
+  claim every _, held in @by_id {
+    any listed in result { identical(listed, held) }
+  }
+
+  claim every listed in result { @holds(listed) }
+  claim every i in 0..result.size, j in 0..i { result[j].key != result[i].key }
+
   List.filled_by(@by_id.size, at => @by_id.value_at(at))
 }
 
@@ -381,8 +397,8 @@ fn AliasMap.resolve(self, name: K) -> Id fails Refusal<K> {
   }
 }
 
-// A plain index would leave a guard in `merge`, since no claim can remove one from code that takes
-// an importer's closure.
+// A plain index would leave an unproved guard in `value` and `merge`, and an importer that says
+// `must only panic explicitly` then couldn't be released.
 fn AliasMap.at(self, id: Id) -> edit Entry<K, V> {
   @by_id.get(id) else panic("an id comes from an index")
 }

@@ -23,3 +23,20 @@ pub fn merge_by_difference(edit map: AliasMap<Text, Int>, kept: Text, absorbed: 
 
   map.merge(kept, absorbed, difference)
 }
+
+// `value` lends a place, and such a function can't have claims. So these two read and write it.
+pub fn get_value(map: AliasMap<Text, Int>, name: Text) -> Int fails Refusal<Text> {
+  claim never panics
+  claim if fails refusal { map.cannot_pick(name, refusal) }
+  claim if succeeds { map.picks_value(name, result) }
+
+  map.value(name)
+}
+
+pub fn set_value(edit map: AliasMap<Text, Int>, name: Text, value: Int) fails Refusal<Text> {
+  claim never panics
+  claim if fails refusal { (old map).cannot_pick(name, refusal) }
+  claim if fails { identical(map, old map) } else { map.changes_only_value(old map, name, value) }
+
+  map.value(name) = value
+}

@@ -22,6 +22,11 @@ spec fn AliasMap.picks_one(self, name: K) -> Bool {
   any id: Id { @picks(name, id) }
 }
 
+// Whether a name picks an entry that has this value.
+internal spec fn AliasMap.picks_value(self, name: K, value: V) -> Bool {
+  any id: Id { @picks(name, id) and identical(@by_id[id].value, value) }
+}
+
 // Whether this very entry is in the map.
 spec fn AliasMap.holds(self, held: Entry<K, V>) -> Bool {
   @owners.get(held.key) is some(id) and @by_id.has(id) and identical(@by_id[id], held)
@@ -47,7 +52,7 @@ spec fn AliasMap.are_candidates(self, name: K, keys: [K]) -> Bool {
 }
 
 // Whether the refusal says truly why a name picks no entry.
-spec fn AliasMap.cannot_pick(self, name: K, refusal: Refusal<K>) -> Bool {
+internal spec fn AliasMap.cannot_pick(self, name: K, refusal: Refusal<K>) -> Bool {
   match refusal {
     :unknown(given) => given == name and every id: Id { not @reaches(name, id) }
     :ambiguous(given, keys) => given == name and keys.size >= 2 and @are_candidates(name, keys)
@@ -83,6 +88,23 @@ spec fn AliasMap.changes_only_name(self, before: AliasMap<K, V>, id: Id, name: K
   @changes_only_names_of(before, id)
     and @by_id[id].key == before.by_id[id].key
     and every other: K { other == name or @role(id, other) == before.role(id, other) }
+}
+
+// Whether the entry that a name picked now has this value, and nothing else has changed.
+internal spec fn AliasMap.changes_only_value(
+  self,
+  before: AliasMap<K, V>,
+  name: K,
+  value: V,
+) -> Bool {
+  before.picks_one(name) and every id: Id {
+    if before.picks(name, id) {
+      @is_same_but(before, id)
+        and @by_id.has(id)
+        and identical(@by_id[id].value, value)
+        and every other: K { @role(id, other) == before.role(id, other) }
+    }
+  }
 }
 
 // What a name is to a merged entry, given what it was to each of the two.
