@@ -275,3 +275,43 @@ test "many entries can share a nickname, and be merged, split and removed" {
   for n in 0..count { expect map.remove(n).value == n }
   expect map.size() == 0 and map.lookup(-1) is :missing
 }
+
+// The random runs have only six names, so they never make a large map or a large entry.
+test "a large map lists every entry, and all the candidates of a nickname" {
+  count = 20_000
+  var map = AliasMap<Int, Int>.new()
+  for n in 0..count { map.insert(n, n) }
+  for n in reverse 0..count { map.add_nickname(n, -1) }
+  for n in 0..count { map.value(n) *= 2 }
+
+  keys = List.filled_by(count, n => n)
+  expect map.entries().map(held => (held.key, held.value)).sorted() == keys.map(n => (n, 2 * n))
+  expect map.lookup(-1) is :ambiguous(candidates) and candidates.map(held => held.key) == keys
+  expect map.remove(-1) fails :ambiguous(-1, keys)
+}
+
+// This would run out of time if a call had to visit or copy all of an entry's names.
+test "one entry can have many aliases and nicknames" {
+  count = 50_000
+  var map = AliasMap<Int, Int>.new()
+  map.insert(0, 0)
+  for n in 1..=count {
+    map.add_alias(n - 1, n)
+    map.add_nickname(n, -n)
+  }
+
+  for n in 1..=count {
+    expect map.lookup(n) is :found(_, :alias) and map.lookup(-n) is :found(_, :nickname)
+    map.value(-n) += 1
+  }
+
+  for n in 1..=count by 2 {
+    map.remove_name(0, n)
+    map.remove_name(0, -n)
+  }
+
+  whole = map.remove(0)
+  expect whole.value == count and whole.aliases.size == count / 2
+  expect whole.nicknames.size == count / 2
+  for n in -count..=count { expect map.lookup(n) is :missing }
+}
