@@ -1,0 +1,58 @@
+#!/bin/sh
+# Adds the package to a new project that makes every call with types of its own. A guard in generic
+# code is proved again for each importer, so the package's own proof can pass while theirs fails.
+set -eu
+package=$PWD
+scratch=$(mktemp -d)
+trap 'rm -rf "$scratch"' EXIT
+
+stet new "$scratch/importer" tool empty
+cd "$scratch/importer"
+stet add "$package" local/aliasmap
+
+cat > src/main.stet <<'END'
+must only panic explicitly
+
+import local/aliasmap { AliasMap, Part }
+
+type Name = word(Text) | code(Int)
+
+// This can't be copied, so the package has to move or lend it.
+unique type Stock { grams: Int }
+
+data TooHeavy {}
+
+fn pooled(kept: Stock, absorbed: Stock) -> Stock {
+  Stock { grams: kept.grams.checked_add(absorbed.grams) else fail TooHeavy {} }
+}
+
+fn main() {
+  var pantry = AliasMap<Name, Stock>.new()
+  pantry.insert(:word("salt"), Stock { grams: 1 })
+  pantry.insert(:word("halite"), Stock { grams: 2 })
+  pantry.add_alias(:word("salt"), :code(7))
+  pantry.add_nickname(:code(7), :word("s"))
+  pantry.promote(:code(7))
+  pantry.value(:word("s")).grams = 10
+  pantry.remove_name(:word("s"), :word("salt"))
+  pantry.merge(:word("s"), :word("halite"), pooled)
+  if pantry.lookup(:word("halite")) is :found(entry, role) {
+    Console.print("{entry.value.grams} g by its {role.name}")
+  }
+
+  _ = pantry.split(:code(7), [
+    Part { key: :code(7), value: Stock { grams: 4 } },
+    Part { key: :word("halite"), names: [:word("s")], value: Stock { grams: 8 } },
+  ])
+  Console.print("{pantry.remove(:word("s")).value.grams} g removed")
+  Console.print("{pantry.size()} left: {pantry.entries().map(entry => entry.value.grams)}")
+}
+END
+
+stet prove --thorough
+stet run src/main.stet > "$scratch/printed"
+diff - "$scratch/printed" <<'END'
+12 g by its alias
+8 g removed
+1 left: [4]
+END
