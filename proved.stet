@@ -24,6 +24,17 @@ pub fn merge_by_difference(edit map: AliasMap<Text, Int>, kept: Text, absorbed: 
   map.merge(kept, absorbed, difference)
 }
 
+// Once the package calls `merge`, its claims are only proved for the functions that it's given.
+// Nothing calls this, so here they're proved for a function about which nothing is known.
+pub fn merge_by_any<E>(
+  edit map: AliasMap<Int, Int>,
+  kept: Int,
+  absorbed: Int,
+  combine: fn(Int, Int) -> Int fails E,
+) fails Refusal<Int> | E {
+  map.merge(kept, absorbed, combine)
+}
+
 // `value` lends a place, and such a function can't have claims. So these two read and write it.
 pub fn get_value(map: AliasMap<Text, Int>, name: Text) -> Int fails Refusal<Text> {
   claim never panics
