@@ -20,6 +20,6 @@
 - Adding a name that the entry already has is not an error, and nor is listing a name twice in one part of a split. Inserting a key that's in use is.
 - If a call could be refused for several reasons, a name that doesn't pick an entry comes first, and `kept` before `absorbed`. A deal with several faults is refused for any one of them.
 - Making a nickname an alias or a key hides it for the other entries that share it.
-- Merging an entry with itself is refused, and `combine` isn't called.
+- Merging an entry with itself is refused. A refused merge doesn't call `combine`, and any other calls it once.
 - For the order of candidates, a merged entry is as old as the one that was kept, and a split's parts are new, in the order given.
 - An entry's aliases and nicknames are in no particular order.

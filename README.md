@@ -54,14 +54,21 @@ Most calls take a few hash lookups. `remove`, `split` and `merge` also visit eac
 
 ## What's proved
 - No exclusive name belongs to two entries, and looking one up always gives its owner.
-- Any other lookup gives all the entries that have that nickname, and no others.
+- Any other lookup gives all the entries that have that nickname, once each and oldest first, and no others.
 - An entry has one preferred key, which isn't also its alias or nickname. Promotion doesn't change where any name leads.
 - A merge of two different entries succeeds if `combine` does, and stores its result. The names that then reach the combined entry are exactly those that reached either one.
 - A split succeeds exactly when its name picks one entry and the deal follows the rule above. Each name that reached the entry then reaches just the parts that it was dealt to, out of the new ones.
-- No name dangles: a lookup never panics, and gives only entries that are in the map. A removed entry's exclusive names are free again.
+- No name dangles: a lookup gives only entries that are in the map. A removed entry's exclusive names are free again.
 - `insert`, and each call below it in the table, changes nothing if it fails, and otherwise alters no entry but those that it's about.
+- `entries` lists every entry once, and `size` counts them. `value` gives the value of the entry that the name picks, and assigning to it changes nothing else.
+- A refusal gives a true reason, with the right names. `:unknown` means that the name reaches nothing, `:ambiguous` lists the keys of all its candidates, oldest first, and `:taken` names the owner. A bad deal is refused for a fault that it really has.
+- A merge calls `combine` once, or not at all if it's refused, and passes on its failure.
+- No call in the table panics, except that `insert` and `split` do once 2^63 entries have been made.
 
-The proofs are checked for Int names and for the demo's Text names, with Int values. They cover the calls that return. Two assumptions are checked at run time: that the index leads `merge`, or a refusal's list of candidates, to an entry that exists, and that fewer than 2^63 entries are ever made.
+### Where the proofs stop
+- They're checked for Int values, with Int names. Most are checked for the demo's Text names too. Other types are only tested.
+- The rules about `value` are proved in proved.stet, for Text names alone. So are the rules that `merge` never panics and about its calls of `combine`, for one function that can fail but can't panic. If your `combine` panics, so does the merge.
+- They assume that memory doesn't run out, and don't say how long a call takes.
 
 ## What's only tested
-The order of the candidates, that none is listed twice, `value`, `entries`, `size`, which `Refusal` a call fails with, and speed. The tests also compare the package with a plain list of entries, on random runs of every operation and on every two-way split of one entry.
+The wording of each refusal's message, and that the calls stay quick with 50,000 entries or names. The tests also compare the package with a plain list of entries, on random runs of every operation and on every two-way split of one entry. test/importer.sh adds the package to a new project, and checks that a program with its own name type, and values that can't be copied, passes `must only panic explicitly` and runs.
