@@ -1,6 +1,6 @@
 #!/bin/sh
-# Adds the package to a new project that makes every call with types of its own. A guard in generic
-# code is proved again for each importer, so the package's own proof can pass while theirs fails.
+# Releases a new project that makes every call with types of its own. An importer's release proves
+# the package's guards again, so it can fail while the package's proof and the importer's both pass.
 set -eu
 package=$PWD
 scratch=$(mktemp -d)
@@ -50,7 +50,8 @@ fn main() {
 END
 
 stet prove --thorough
-stet run src/main.stet > "$scratch/printed"
+stet release
+out/main > "$scratch/printed"
 diff - "$scratch/printed" <<'END'
 12 g by its alias
 8 g removed
