@@ -71,4 +71,4 @@ Most calls take a few hash lookups. `remove`, `split` and `merge` also visit eac
 - They assume that memory doesn't run out, and don't say how long a call takes.
 
 ## What's only tested
-The wording of each refusal's message, and that the calls stay quick with 50,000 entries or names. The tests also compare the package with a plain list of entries, on random runs of every operation and on every two-way split of one entry. test/importer.sh adds the package to a new project, and checks that a program with its own name type, and values that can't be copied, passes `must only panic explicitly` and runs.
+The wording of each refusal's message, and that the calls stay quick with 50,000 entries or names. The tests also compare the package with a plain list of entries, on random runs of every operation and on every two-way split of one entry. The scripts in test/ add the package to new projects, and release and run them. One is the example above. The other makes every call, with its own name type and values that can't be copied.

@@ -3,8 +3,6 @@
 
 pub module
 
-must only panic explicitly
-
 part split, steps, terms
 
 import ./entry
@@ -397,8 +395,8 @@ fn AliasMap.resolve(self, name: K) -> Id fails Refusal<K> {
   }
 }
 
-// A plain index would leave an unproved guard in `value` and `merge`, and an importer that says
-// `must only panic explicitly` then couldn't be released.
+// In `value` and `merge`, a plain index would leave a guard that can't be proved for every caller,
+// and proved.stet's `must` line allows none.
 fn AliasMap.at(self, id: Id) -> edit Entry<K, V> {
   @by_id.get(id) else panic("an id comes from an index")
 }

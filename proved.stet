@@ -1,5 +1,10 @@
 // Rules that can only be stated about a caller. This file has no `pub module` line, so the
 // package's users can't import it.
+
+// This covers the whole package. In aliasmap.stet it would also make each importer's release prove
+// the guards again, and that fails if the importer calls `split`.
+must only panic explicitly
+
 import ./aliasmap { AliasMap, Refusal }
 
 pub data Overflow {}

@@ -1,6 +1,6 @@
 #!/bin/sh
-# Releases a new project that makes every call with types of its own. An importer's release proves
-# the package's guards again, so it can fail while the package's proof and the importer's both pass.
+# Releases a new project that makes every call with types of its own. A release checks generic code
+# again for each importer, so it can fail while the package's proof and the importer's both pass.
 set -eu
 package=$PWD
 scratch=$(mktemp -d)
