@@ -20,6 +20,8 @@ pub type AliasMap<K: Key + Copy + Owned, V: Owned> {
   next_id: Id,
 }
   claim every id, _ in @by_id { id < @next_id }
+  // Only making an entry uses up an id.
+  claim every pub method except [insert, split, value] { @next_id == old @next_id }
   // `owners` has each entry's exclusive names, and nothing else.
   claim every name, id in @owners { @by_id.has(id) and @by_id[id].owns(name) }
   claim every id, held in @by_id {
@@ -81,7 +83,7 @@ Refusal<K: Key + Copy + Owned + Shown> is Shown {
 
 pub fn AliasMap.new() -> AliasMap<K, V> {
   claim never panics
-  claim result.size() == 0
+  claim result.size() == 0 and result.next_id == 0
 
   AliasMap { by_id: Map(), owners: Map(), nicknames: NicknameIndex.new(), next_id: 0 }
 }
@@ -158,8 +160,9 @@ pub fn AliasMap.entries(self) -> List<read Entry<K, V>> {
 
 // Stores a value as a new entry. It's refused if the key is another entry's exclusive name.
 pub fn AliasMap.insert(edit self, key: K, take value: V) fails Refusal<K> {
-  claim never panics except [out_of_ids]
+  claim never panics except [AliasMap.out_of_ids]
   spec id = old @next_id
+  claim @next_id == if succeeds { id + 1 } else { id }
   claim fails == (old @owners).has(key)
   claim if fails refusal { (old self).is_taken(key, refusal) }
   claim if fails { identical(self, old self) } else { @is_same_but(old self, id) }

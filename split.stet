@@ -10,8 +10,9 @@ pub data Part<K: Key + Copy + Owned, V: Owned> { key: K, names: List<K> = [], va
 // of its exclusive names has to be dealt to exactly one part, and each nickname to at least one.
 pub fn AliasMap.split(edit self, name: K, take parts: List<Part<K, V>>) -> ignorable Entry<K, V>
     fails Refusal<K> {
-  claim never panics except [out_of_ids]
+  claim never panics except [AliasMap.out_of_ids]
   spec first = old @next_id
+  claim @next_id == if succeeds { first + (old parts).size } else { first }
   claim if fails { identical(self, old self) } else { (old self).picks_one(name) }
   claim if fails refusal and not (old self).picks_one(name) {
     (old self).cannot_pick(name, refusal)

@@ -11,13 +11,18 @@ fn AliasMap.add_entry(edit self, key: K, take value: V) -> Id {
   }
 
   id = @next_id
-  @next_id = id.checked_add(1) else out_of_ids()
+  @next_id = id.checked_add(1) else @out_of_ids()
   @by_id[id] = Entry.new(key, value)
   @owners[key] = id
   id
 }
 
-fn out_of_ids() -> never { panic("2^63 entries were made") }
+// `insert` and `split` may panic here, so this has to say when.
+fn AliasMap.out_of_ids(self) -> never {
+  proved require @next_id == Int.max_value()
+
+  panic("2^63 entries were made")
+}
 
 fn AliasMap.give_alias(edit self, id: Id, alias: K) {
   proved require @by_id.has(id) and (not @owners.has(alias) or @owners[alias] == id)
