@@ -10,15 +10,29 @@ stet new "$scratch/importer" tool empty
 cd "$scratch/importer"
 stet add "$package" local/aliasmap
 
+# This `must` line needs the package's claims, so the release has to prove those for these types.
+cat > src/stock.stet <<'END'
+must not panic
+
+import local/aliasmap { AliasMap }
+
+pub type Name = word(Text) | code(Int)
+
+// This can't be copied, so the package has to move or lend it.
+pub unique type Stock { pub grams: Int }
+
+pub fn describe(pantry: AliasMap<Name, Stock>, name: Name) -> Text {
+  :found(entry, role) = pantry.lookup(name) else return "not found"
+  "{entry.value.grams} g by its {role.name}"
+}
+END
+
 cat > src/main.stet <<'END'
 must only panic explicitly
 
 import local/aliasmap { AliasMap, Part }
 
-type Name = word(Text) | code(Int)
-
-// This can't be copied, so the package has to move or lend it.
-unique type Stock { grams: Int }
+import ./stock { Name, Stock, describe }
 
 data TooHeavy {}
 
@@ -36,9 +50,7 @@ fn main() {
   pantry.value(:word("s")).grams = 10
   pantry.remove_name(:word("s"), :word("salt"))
   pantry.merge(:word("s"), :word("halite"), pooled)
-  if pantry.lookup(:word("halite")) is :found(entry, role) {
-    Console.print("{entry.value.grams} g by its {role.name}")
-  }
+  Console.print(describe(pantry, :word("halite")))
 
   _ = pantry.split(:code(7), [
     Part { key: :code(7), value: Stock { grams: 4 } },
