@@ -2,7 +2,7 @@
 // package's users can't import it.
 
 // This covers the whole package. In aliasmap.stet it would also make each importer's release prove
-// the guards again, and that fails if the importer calls `split`.
+// the map's claims again for its own types, which is slow, and refuse it if that didn't succeed.
 must only panic explicitly
 
 import ./aliasmap { AliasMap, Refusal }

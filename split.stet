@@ -110,9 +110,9 @@ fn check_name<K: Key + Copy + Owned, V: Owned>(whole: Entry<K, V>, name: K, deal
 }
 
 fn AliasMap.add_parts(edit self, whole: Entry<K, V>, take parts: List<Part<K, V>>) {
-  proved require every part in parts { whole.owns(part.key) }
+  proved require every part in parts { is_exclusive(whole, part.key) }
   proved require shares_no_exclusive_name(whole, parts)
-  proved require every name: K { not (whole.owns(name) and @owners.has(name)) }
+  proved require every name: K { not (is_exclusive(whole, name) and @owners.has(name)) }
   spec first = old @next_id
   claim every name: K {
     if @owners.has(name) { (old @owners).has(name) or whole.owns(name) }
@@ -137,9 +137,9 @@ fn AliasMap.add_parts(edit self, whole: Entry<K, V>, take parts: List<Part<K, V>
 }
 
 fn AliasMap.add_part(edit self, whole: Entry<K, V>, take part: Part<K, V>) {
-  proved require whole.owns(part.key)
+  proved require is_exclusive(whole, part.key)
   proved require every name: K {
-    not (part.has(name) and whole.owns(name) and @owners.has(name))
+    not (part.has(name) and is_exclusive(whole, name) and @owners.has(name))
   }
 
   claim @has_part(old @next_id, old part, whole)

@@ -2,6 +2,8 @@
 
 part of aliasmap
 
+const id_limit = Int.max_value()
+
 fn AliasMap.add_entry(edit self, key: K, take value: V) -> Id {
   proved require not @owners.has(key)
   claim result == old @next_id and @next_id == result + 1 and @is_same_but(old self, result)
@@ -19,7 +21,7 @@ fn AliasMap.add_entry(edit self, key: K, take value: V) -> Id {
 
 // `insert` and `split` may panic here, so this has to say when.
 fn AliasMap.out_of_ids(self) -> never {
-  proved require @next_id == Int.max_value()
+  proved require @next_id == id_limit
 
   panic("2^63 entries were made")
 }

@@ -169,12 +169,18 @@ spec fn is_fair_deal<K: Key + Copy + Owned, V: Owned>(
     and shares_no_exclusive_name(whole, parts)
 }
 
+// A `proved require` says this in place of `owns`. If one calls an ordinary function, an
+// importer's release assumes that the call returns, and then can't use any claim to prove a guard.
+spec fn is_exclusive<K: Key + Copy + Owned, V: Owned>(whole: Entry<K, V>, name: K) -> Bool {
+  name == whole.key or whole.aliases.has(name)
+}
+
 spec fn shares_no_exclusive_name<K: Key + Copy + Owned, V: Owned>(
   whole: Entry<K, V>,
   parts: [Part<K, V>],
 ) -> Bool {
   every i in 0..parts.size, j in 0..i, name: K {
-    not (whole.owns(name) and parts[i].has(name) and parts[j].has(name))
+    not (is_exclusive(whole, name) and parts[i].has(name) and parts[j].has(name))
   }
 }
 
