@@ -1,9 +1,11 @@
 # Notes
 
 ## Open questions about the spec
+- **Should a merge be able to change the kept value in place?** It can't. `combine` borrows both values, so its failure changes nothing, but merging many large values is quadratic, and a value that can't be copied, such as an open file, can't be carried into the result. The alternative is a second merge whose function edits the kept value, takes the absorbed one and can't fail.
+- **Should a refused `insert` or `split` hand its values back?** It drops them, so one that can't be copied is lost. The alternative is to return them in the refusal.
 - **May a name be one entry's alias and another's nickname?** "Always beats a nickname" suggests so, and that's what is built. The nickname is hidden while the exclusive name exists, and works again once that's gone.
-- **May a nickname pick the entry to change?** It may when a lookup of it gives one entry. So removing by the same name twice can remove two entries: the name's owner, and then an entry whose nickname it hid.
-- **Does a split invent names or change their roles?** No. It deals out just the names that the entry has, so each part's preferred key has to be one of the entry's exclusive names.
+- **May a nickname pick the entry to change?** It may when a lookup of it gives one entry. So removing by the same name twice can remove two entries: the name's owner, and then an entry whose nickname it hid. The alternative is for `remove` to accept only exclusive names.
+- **Does a split invent names or change their roles?** No. It deals out just the names that the entry has, so each part's preferred key has to be one of the entry's exclusive names. So an entry with no alias can't be split in two until it's given one. The alternative is to let a part's key be a nickname or a free name.
 
 ## Rules that must always hold
 1. An exclusive name (a preferred key or an alias) belongs to at most one entry.

@@ -34,7 +34,7 @@ fn main() {
 That prints `meter is 1000 mm, by its alias`, `meter or mile` and `no such unit`. demo/main.stet is a longer program to start from.
 
 ## The calls
-A name can be any type that a Map's key can. Each call that picks an entry accepts any name that reaches just one, and otherwise fails with `:unknown` or `:ambiguous`. The failures are the cases of `Refusal`, and a call that fails changes nothing.
+A name can be any type that a Map's key can, as long as it owns its data, so use Text and not Str. Each call that picks an entry accepts any name that reaches just one, and otherwise fails with `:unknown` or `:ambiguous`. The failures are the cases of `Refusal`, and a call that fails changes nothing in the map. A refused `insert` or `split` drops the values that it was given, which matters if they can't be copied.
 
 | Call | What it does |
 |-|-|
@@ -52,6 +52,8 @@ A name can be any type that a Map's key can. Each call that picks an entry accep
 
 Most calls take a few hash lookups. `remove`, `split` and `merge` also visit each name of the entry that goes away, so keep the larger entry when you merge many. An ambiguous nickname costs a sort of its candidates.
 
+`combine` only borrows the two values, and has to make a new one. So even `(kept, _) => kept` copies the kept value, and doesn't compile if that can't be copied. Merging many lists into one takes quadratic time: about 30 s for 50,000 lists of one Text.
+
 ## What's proved
 - No exclusive name belongs to two entries, and looking one up always gives its owner.
 - Any other lookup gives all the entries that have that nickname, once each and oldest first, and no others.
@@ -68,7 +70,8 @@ Most calls take a few hash lookups. `remove`, `split` and `merge` also visit eac
 ### Where the proofs stop
 - They're checked for Int values, with Int names. Most are checked for the demo's Text names too. Other types are only tested.
 - The rules about `value` are proved in proved.stet, for Text names alone. So are the rules that `merge` never panics and about its calls of `combine`, for one function that can fail but can't panic. If your `combine` panics, so does the merge.
+- Your own `must not panic` accepts `lookup`, but not `value` or a call that changes the map, since their code has a `panic` in it. `must only panic explicitly` accepts every call.
 - They assume that memory doesn't run out, and don't say how long a call takes.
 
 ## What's only tested
-The wording of each refusal's message, and that the calls stay quick with 50,000 entries or names. The tests also compare the package with a plain list of entries, on random runs of every operation and on every two-way split of one entry. The scripts in test/ add the package to new projects, and release and run them. One is the example above. The other makes every call, with its own name type and values that can't be copied.
+The wording of each refusal's message, and that the calls stay quick with 50,000 entries or names, if the values are Ints. The tests also compare the package with a plain list of entries, on random runs of every operation and on every two-way split of one entry. The scripts in test/ add the package to new projects, and release and run them. One is the example above. The other makes every call, with its own name type, values that can't be copied and both `must` lines.
