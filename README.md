@@ -34,7 +34,7 @@ fn main() {
 That prints `meter is 1000 mm, by its alias`, `meter or mile` and `no such unit`. demo/main.stet is a longer program to start from.
 
 ## The calls
-A name can be any type that a Map's key can, as long as it owns its data, so use Text and not Str. Each call that picks an entry accepts any name that reaches just one, and otherwise fails with `:unknown` or `:ambiguous`. The failures are the cases of `Refusal`, and a call that fails changes nothing in the map. A refused `insert` or `split` drops the values that it was given, which matters if they can't be copied.
+A name can be any type that a Map's key can, as long as it owns its data, so use Text and not Str. Each call that picks an entry accepts any name that reaches just one, and otherwise fails with `:unknown` or `:ambiguous`. Only `remove` asks for an exclusive name. The failures are the cases of `Refusal`, and a call that fails changes nothing in the map. A refused `insert` or `split` drops the values that it was given, which matters if they can't be copied.
 
 | Call | What it does |
 |-|-|
@@ -46,7 +46,7 @@ A name can be any type that a Map's key can, as long as it owns its data, so use
 | `add_nickname(name, nickname)` | Adds a nickname, which is hidden for as long as another entry owns that name. |
 | `promote(name)` | Makes that name its entry's preferred key. The old key becomes an alias. |
 | `remove_name(name, unwanted)` | Takes away an alias or a nickname, but not the preferred key. |
-| `remove(name)` | Removes the entry with all its names, and returns it. |
+| `remove(name)` | Removes the entry with all its names, and returns it. The name has to be its key or an alias, so repeating a removal never removes a second entry. A nickname of just one entry fails with `:only_nickname`. |
 | `merge(kept, absorbed, combine)` | Gives the first entry all the second's names, and the value that `combine` makes of the two. `combine` may fail. |
 | `split(name, parts)` | Replaces the entry by the parts, and returns the old one. Each exclusive name has to go to exactly one part, and each nickname to at least one. |
 

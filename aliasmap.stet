@@ -12,7 +12,7 @@ pub type Entry<K: Key + Copy + Owned, V: Owned> = entry.Entry<K, V>
 pub type Role = entry.Role
 
 // A call that takes a `name` accepts any name that reaches just one entry. Otherwise it's refused
-// as `:unknown` or `:ambiguous`.
+// as `:unknown` or `:ambiguous`. Only `remove` asks for more: the name has to be exclusive.
 pub type AliasMap<K: Key + Copy + Owned, V: Owned> {
   by_id: Map<Id, Entry<K, V>>,
   owners: Map<K, Id>,
@@ -63,6 +63,8 @@ pub type Refusal<K: Key + Copy + Owned> =
   | dealt_twice(K)
   // A split gave this nickname as a part's key.
   | not_exclusive(K)
+  // `remove` was given a nickname of the entry whose preferred key is `key`.
+  | only_nickname(name: K, key: K)
 
 Refusal<K: Key + Copy + Owned + Shown> is Shown {
   fn text(self) -> Text {
@@ -73,6 +75,7 @@ Refusal<K: Key + Copy + Owned + Shown> is Shown {
       :not_dealt(name) => "the name {name} wasn't dealt to any part"
       :dealt_twice(name) => "the exclusive name {name} was dealt to two parts"
       :not_exclusive(name) => "{name} is only a nickname, so it can't be a part's key"
+      :only_nickname(name, key) => "{name} is only a nickname of {key}"
       :same_entry(key) => "{key} can't be merged with itself"
       :not_its_name(name, key) => "{name} isn't one of the names of {key}"
       :preferred_key(name) =>
@@ -285,18 +288,30 @@ pub fn AliasMap.remove_name(edit self, name: K, unwanted: K) fails Refusal<K> {
   @by_id[id].remove_name(unwanted)
 }
 
-// Removes the entry that a name reaches, with all of its names, and returns it.
+// Removes the entry that owns a name, with all of its names, and returns it. A nickname is refused,
+// or repeating a removal could remove an entry whose nickname the first one had hidden.
 pub fn AliasMap.remove(edit self, name: K) -> ignorable Entry<K, V> fails Refusal<K> {
   claim never panics
   claim if fails { identical(self, old self) } else { (old self).picks_one(name) }
-  claim if fails refusal { (old self).cannot_pick(name, refusal) }
-  claim every id: Id {
-    if (old self).picks(name, id) {
-      succeeds
-        and identical(result, (old @by_id)[id])
-        and not @by_id.has(id)
-        and @is_same_but(old self, id)
+  claim if fails refusal and not (old self).picks_one(name) {
+    (old self).cannot_pick(name, refusal)
+  }
+
+  claim every id, held in old @by_id {
+    if (old self).picks(name, id) and not held.owns(name) {
+      fails refusal and refusal == :only_nickname(name, held.key)
     }
+  }
+
+  claim every id, held in old @by_id {
+    if held.owns(name) {
+      succeeds and identical(result, held) and not @by_id.has(id) and @is_same_but(old self, id)
+    }
+  }
+
+  // No entry is lost, or even altered, by a name that it doesn't own.
+  claim every id, held in old @by_id {
+    held.owns(name) or (@by_id.has(id) and identical(@by_id[id], held))
   }
 
   // Its exclusive names are free to use again.
@@ -304,7 +319,9 @@ pub fn AliasMap.remove(edit self, name: K) -> ignorable Entry<K, V> fails Refusa
     every freed: K { not (result.owns(freed) and @owners.has(freed)) }
   }
 
-  @take_out(@resolve(name))
+  id = @resolve(name)
+  if not @by_id[id].owns(name) { fail :only_nickname(name, @by_id[id].key) }
+  @take_out(id)
 }
 
 // Folds the entry that `absorbed` reaches into the one that `kept` reaches, which keeps its key and

@@ -134,8 +134,33 @@ test "removal frees an entry's names" {
   expect map.describe(each("meter", "metre")) == "missing"
   expect map.describe("m") == "mile by nickname"
   expect map.entries().map(left => left.key) == ["mile"]
-  map.remove("m")
+  map.remove("mile")
   expect map.owners.is_empty() and map.nicknames == NicknameIndex<Text>.new()
+}
+
+test "repeating a removal doesn't remove an entry whose nickname was hidden" {
+  var map = units()
+  map.add_alias("meter", "m")
+  map.add_nickname("mile", "m")
+  expect map.remove("m").key == "meter"
+  expect map.remove("m") fails :only_nickname("m", "mile")
+  expect map.size() == 1 and map.describe("m") == "mile by nickname"
+  expect map.remove("mile").key == "mile"
+  expect map.remove("m") fails :unknown("m")
+}
+
+test "a nickname that can't remove its entry still picks it for other calls" {
+  var map = AliasMap<Text, Int>.new()
+  for key in ["mile", "minute"] {
+    map.insert(key, 0)
+    map.add_nickname(key, "m")
+  }
+
+  expect map.remove("m") fails :ambiguous("m", ["mile", "minute"])
+  map.remove("minute")
+  expect map.remove("m") fails :only_nickname("m", "mile")
+  map.add_alias("m", "mi")
+  expect map.remove("mi").key == "mile"
 }
 
 test "a hidden nickname works again once the exclusive name is gone" {
@@ -255,6 +280,7 @@ test "a refusal says which names it's about" {
   expect message(:not_dealt("m")) == "the name m wasn't dealt to any part"
   expect message(:dealt_twice("metre")) == "the exclusive name metre was dealt to two parts"
   expect message(:not_exclusive("m")) == "m is only a nickname, so it can't be a part's key"
+  expect message(:only_nickname("m", "mile")) == "m is only a nickname of mile"
 }
 
 // This would run out of time if a change had to visit every entry, or every sharer of a nickname.

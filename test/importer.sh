@@ -56,7 +56,8 @@ fn main() {
     Part { key: :code(7), value: Stock { grams: 4 } },
     Part { key: :word("halite"), names: [:word("s")], value: Stock { grams: 8 } },
   ])
-  Console.print("{pantry.remove(:word("s")).value.grams} g removed")
+  _ = pantry.remove(:word("s")) catch :only_nickname(_, _) { Console.print("only a nickname") }
+  Console.print("{pantry.remove(:word("halite")).value.grams} g removed")
   Console.print("{pantry.size()} left: {pantry.entries().map(entry => entry.value.grams)}")
 }
 END
@@ -66,6 +67,7 @@ stet release
 out/main > "$scratch/printed"
 diff - "$scratch/printed" <<'END'
 12 g by its alias
+only a nickname
 8 g removed
 1 left: [4]
 END

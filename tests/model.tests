@@ -77,7 +77,11 @@ fn Model.apply(edit self, step: Step, value: Str) -> Row? {
       row.aliases.retain(alias => alias != unwanted)
       row.nicknames.retain(nickname => nickname != unwanted)
     }
-    :remove(name) => returned = @rows.remove(@position(name))
+    :remove(name) => {
+      at = @position(name)
+      if @rows[at].nicknames.has(name) { refuse(:only_nickname(name, @rows[at].key)) }
+      returned = @rows.remove(at)
+    }
     :edit_value(name) => @rows[@position(name)].value = value
     :merge(kept, absorbed) => @merge(@position(kept), @position(absorbed))
     :split(name, hands) => returned = @split(@position(name), parts_of(hands, value))
