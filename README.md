@@ -48,11 +48,12 @@ A name can be any type that a Map's key can, as long as it owns its data, so use
 | `remove_name(name, unwanted)` | Takes away an alias or a nickname, but not the preferred key. |
 | `remove(name)` | Removes the entry with all its names, and returns it. The name has to be its key or an alias, so repeating a removal never removes a second entry. A nickname of just one entry fails with `:only_nickname`. |
 | `merge(kept, absorbed, combine)` | Gives the first entry all the second's names, and the value that `combine` makes of the two. `combine` may fail. |
+| `merge_in_place(kept, absorbed, fold)` | Merges in the same way, but `fold` edits the first value and takes the second for its own. `fold` can't fail. |
 | `split(name, parts)` | Replaces the entry by the parts, and returns the old one. Each exclusive name has to go to exactly one part, and each nickname to at least one. |
 
-Most calls take a few hash lookups. `remove`, `split` and `merge` also visit each name of the entry that goes away, so keep the larger entry when you merge many. An ambiguous nickname costs a sort of its candidates.
+Most calls take a few hash lookups. `remove`, `split` and both merges also visit each name of the entry that goes away, so keep the larger entry when you merge many. An ambiguous nickname costs a sort of its candidates.
 
-`combine` only borrows the two values, and has to make a new one. So even `(kept, _) => kept` copies the kept value, and doesn't compile if that can't be copied. Merging many lists into one takes quadratic time: about 30 s for 50,000 lists of one Text.
+`combine` only borrows the two values, and has to make a new one. So even `(kept, _) => kept` copies the kept value, and doesn't compile if that can't be copied. Merging many lists into one takes quadratic time: about 30 s for 50,000 lists of one Text. Unless your function may fail, use `merge_in_place`, which copies neither value. `map.merge_in_place(a, b, (kept, absorbed) => kept.append(absorbed))` gathers those lists in well under a second.
 
 ## What's proved
 - No exclusive name belongs to two entries, and looking one up always gives its owner.

@@ -373,19 +373,26 @@ pub fn AliasMap.merge<K: Key + Copy + Owned, V: Owned, E>(
     }
   }
 
+  (id, other) = @resolve_two(kept, absorbed)
+  @at(id).value = combine(@at(id).value, @at(other).value)
+  _ = @absorb(id, other)
+}
+
+// Merges like `merge`, but copies neither value. `fold` edits the kept entry's value, and takes the
+// absorbed entry's. It can't fail, since there would be no way to undo what it had done.
+pub fn AliasMap.merge_in_place(edit self, kept: K, absorbed: K, fold: fn(edit V, take V))
+    fails Refusal<K> {
+  (id, other) = @resolve_two(kept, absorbed)
+  value = @absorb(id, other)
+  fold(edit @at(id).value, value)
+}
+
+// Returns the two different entries that a merge is about.
+fn AliasMap.resolve_two(self, kept: K, absorbed: K) -> (Id, Id) fails Refusal<K> {
   id = @resolve(kept)
   other = @resolve(absorbed)
-  if id == other { fail Refusal<K>.same_entry(@at(id).key) }
-  @at(id).value = combine(@at(id).value, @at(other).value)
-
-  removed = @take_out(other)
-  @give_alias(id, removed.key)
-  prove every name: K {
-    if removed.aliases.has(name) { not @owners.has(name) }
-  }
-
-  @give_aliases(id, removed.aliases)
-  @give_nicknames(id, removed.nicknames)
+  if id == other { fail :same_entry(@at(id).key) }
+  (id, other)
 }
 
 // Returns the one entry that a name reaches, by the same rule as `lookup`.
@@ -415,8 +422,8 @@ fn AliasMap.resolve(self, name: K) -> Id fails Refusal<K> {
   }
 }
 
-// In `value` and `merge`, a plain index would leave a guard that can't be proved for every caller,
-// and proved.stet's `must` line allows none.
+// In `value` and the merges, a plain index would leave a guard that can't be proved for every
+// caller, and proved.stet's `must` line allows none.
 fn AliasMap.at(self, id: Id) -> edit Entry<K, V> {
   @by_id.get(id) else panic("an id comes from an index")
 }

@@ -232,6 +232,64 @@ test "a merge that's refused doesn't call its function" {
   expect combine_calls(each("mi", "m", "inch"), "mile", false).is_empty()
 }
 
+fn append(edit kept: List<Text>, take absorbed: List<Text>) { kept.append(absorbed) }
+
+test "a merge in place folds the values, and keeps the first entry's key and age" {
+  var map = AliasMap<Text, List<Text>>.new()
+  for (key, item) in [("scallion", "a"), ("shallot", "c"), ("green onion", "b")] {
+    map.insert(key, [item])
+    map.add_nickname(key, "onion")
+  }
+
+  map.add_alias("green onion", "spring onion")
+  map.merge_in_place("scallion", "spring onion", append)
+  name = each("green onion", "spring onion")
+  expect map.size() == 2
+  expect map.describe(name) == "scallion by alias" and map.value(name) == ["a", "b"]
+  expect map.describe("onion") == "scallion or shallot"
+}
+
+// This can't be copied.
+unique type Jar { label: Text, inside: List<Jar> = [] }
+
+// Puts the absorbed jar inside the kept one, and counts the calls of `fold`.
+fn nest(edit map: AliasMap<Text, Jar>, kept: Str, absorbed: Str, edit calls: Int) {
+  map.merge_in_place(kept, absorbed, (outer, inner) => {
+    calls += 1
+    outer.inside.push(inner)
+  })
+}
+
+test "a merge in place keeps a value that can't be copied, whether or not it's refused" {
+  var map = AliasMap<Text, Jar>.new(), calls = 0
+  map.insert("salt", Jar { label: "fine" })
+  map.add_alias("salt", "halite")
+  expect nest(edit map, "salt", "halite", edit calls) fails :same_entry("salt")
+  expect nest(edit map, "x", "y", edit calls) fails :unknown("x")
+  expect calls == 0 and map.value("salt").label == "fine"
+
+  map.insert("sea salt", Jar { label: "coarse" })
+  expect nest(edit map, "salt", "y", edit calls) fails :unknown("y")
+  expect nest(edit map, "x", "sea salt", edit calls) fails :unknown("x")
+  expect calls == 0 and map.value("sea salt").label == "coarse"
+
+  nest(edit map, "salt", "sea salt", edit calls)
+  expect calls == 1 and map.describe("sea salt") == "salt by alias"
+  expect map.value("sea salt").label == "fine"
+  expect map.value("sea salt").inside.map(jar => jar.label) == ["coarse"]
+}
+
+// This would run out of time if each merge copied what had been gathered.
+test "many lists can be merged in place into one" {
+  count = 50_000
+  var map = AliasMap<Int, List<Text>>.new()
+  for n in 0..count { map.insert(n, ["{n}"]) }
+  for n in 1..count { map.merge_in_place(0, n, append) }
+  expect map.size() == 1
+  expect map.lookup(0) is :found(all, :key) and all.aliases.size == count - 1
+  expect map.value(0) == List.filled_by(count, n => "{n}")
+}
+
 fn part(key: Str, names: List<Text> = []) -> Part<Text, Int> {
   Part { key, names, value: key.size }
 }

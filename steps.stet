@@ -130,6 +130,21 @@ fn AliasMap.take_out(edit self, id: Id) -> Entry<K, V> {
   removed
 }
 
+// Takes an entry out, gives all its names to the kept one, and returns its value.
+fn AliasMap.absorb(edit self, kept: Id, absorbed: Id) -> V {
+  proved require kept != absorbed and @by_id.has(kept) and @by_id.has(absorbed)
+
+  removed = @take_out(absorbed)
+  @give_alias(kept, removed.key)
+  prove every name: K {
+    if removed.aliases.has(name) { not @owners.has(name) }
+  }
+
+  @give_aliases(kept, removed.aliases)
+  @give_nicknames(kept, removed.nicknames)
+  take removed.value
+}
+
 fn remove_keys<K: Key + Copy + Owned>(edit owners: Map<K, Id>, names: Set<K>) {
   claim every name: K {
     owners.get(name) == if names.has(name) { none } else { (old owners).get(name) }

@@ -40,6 +40,10 @@ fn pooled(kept: Stock, absorbed: Stock) -> Stock {
   Stock { grams: kept.grams.checked_add(absorbed.grams) else fail TooHeavy {} }
 }
 
+fn keep_heavier(edit kept: Stock, take absorbed: Stock) {
+  if absorbed.grams > kept.grams { kept = absorbed }
+}
+
 fn main() {
   var pantry = AliasMap<Name, Stock>.new()
   pantry.insert(:word("salt"), Stock { grams: 1 })
@@ -52,8 +56,12 @@ fn main() {
   pantry.merge(:word("s"), :word("halite"), pooled)
   Console.print(describe(pantry, :word("halite")))
 
+  pantry.insert(:word("sea salt"), Stock { grams: 30 })
+  pantry.merge_in_place(:word("s"), :word("sea salt"), keep_heavier)
+  Console.print(describe(pantry, :word("sea salt")))
+
   _ = pantry.split(:code(7), [
-    Part { key: :code(7), value: Stock { grams: 4 } },
+    Part { key: :code(7), names: [:word("sea salt")], value: Stock { grams: 4 } },
     Part { key: :word("halite"), names: [:word("s")], value: Stock { grams: 8 } },
   ])
   _ = pantry.remove(:word("s")) catch :only_nickname(_, _) { Console.print("only a nickname") }
@@ -67,6 +75,7 @@ stet release
 out/main > "$scratch/printed"
 diff - "$scratch/printed" <<'END'
 12 g by its alias
+30 g by its alias
 only a nickname
 8 g removed
 1 left: [4]

@@ -19,6 +19,7 @@ type Step =
   | remove(Name)
   | edit_value(Name)
   | merge(Name, Name)
+  | merge_in_place(Name, Name)
   | split(Name, List<(Name, List<Name>)>)
 
 fn Row.exclusive(self) -> List<Name> { [@key] + @aliases }
@@ -83,7 +84,8 @@ fn Model.apply(edit self, step: Step, value: Str) -> Row? {
       returned = @rows.remove(at)
     }
     :edit_value(name) => @rows[@position(name)].value = value
-    :merge(kept, absorbed) => @merge(@position(kept), @position(absorbed))
+    :merge(kept, absorbed) | :merge_in_place(kept, absorbed) =>
+      @merge(@position(kept), @position(absorbed))
     :split(name, hands) => returned = @split(@position(name), parts_of(hands, value))
   }
 
@@ -145,6 +147,8 @@ fn apply(edit map: AliasMap<Name, Text>, step: Step, value: Str) -> Row? {
     :remove(name) => return row_of(map.remove(name))
     :edit_value(name) => map.value(name) = value
     :merge(kept, absorbed) => map.merge(kept, absorbed, (first, second) => "{first}+{second}")
+    :merge_in_place(kept, absorbed) =>
+      map.merge_in_place(kept, absorbed, (first, second) => first.add("+{second}"))
     :split(name, hands) => return row_of(map.split(name, parts_of(hands, value)))
   }
 
