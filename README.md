@@ -49,7 +49,7 @@ A name can be any type that a Map's key can, as long as it owns its data, so use
 | `remove(name)` | Removes the entry with all its names, and returns it. The name has to be its key or an alias, so repeating a removal never removes a second entry. A nickname of just one entry fails with `:only_nickname`. |
 | `merge(kept, absorbed, combine)` | Gives the first entry all the second's names, and the value that `combine` makes of the two. `combine` may fail. |
 | `merge_in_place(kept, absorbed, fold)` | Merges in the same way, but `fold` edits the first value and takes the second for its own. `fold` can't fail. |
-| `split(name, parts)` | Replaces the entry by the parts, and returns the old one. Each exclusive name has to go to exactly one part, and each nickname to at least one. |
+| `split(name, parts)` | Replaces the entry by the parts, and returns the old one. Each exclusive name has to go to exactly one part, and each nickname to at least one. A part's key is one of those exclusive names, or a name that the entry doesn't have, which fails with `:taken` if another entry owns it. No two parts have the same key, and a part has no other new name. |
 
 Most calls take a few hash lookups. `remove`, `split` and both merges also visit each name of the entry that goes away, so keep the larger entry when you merge many. An ambiguous nickname costs a sort of its candidates.
 

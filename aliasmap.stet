@@ -59,7 +59,7 @@ pub type Refusal<K: Key + Copy + Owned> =
   | same_entry(K)
   // A split left this name out.
   | not_dealt(K)
-  // A split dealt this exclusive name to two parts.
+  // A split dealt this exclusive name, or gave this new key, to two parts.
   | dealt_twice(K)
   // A split gave this nickname as a part's key.
   | not_exclusive(K)

@@ -318,10 +318,70 @@ test "a split that would lose, share or invent a name changes nothing" {
   expect map.split("meter", [part("meter"), part("metre")]) fails :not_dealt("m")
   expect map.split("meter", [meter, part("metre", ["meter"])]) fails :dealt_twice("meter")
   expect map.split("meter", [meter, part("metre"), part("metre")]) fails :dealt_twice("metre")
-  expect map.split("meter", [meter, part("mile", ["metre"])]) fails :not_its_name("mile", "meter")
+  expect map.split("meter", [meter, part("mile", ["metre"])]) fails :taken("mile", "mile")
   expect map.split("meter", [meter, part("metre", ["mi"])]) fails :not_its_name("mi", "meter")
   expect map.split("meter", [meter, part("m", ["metre"])]) fails :not_exclusive("m")
   expect map == nicknamed()
+}
+
+// "pepper" has the nickname "p", and "chili" has an alias and a nickname.
+fn peppers() -> AliasMap<Text, Int> {
+  var map = AliasMap<Text, Int>.new()
+  map.insert("pepper", 0)
+  map.add_nickname("pepper", "p")
+  map.insert("chili", 0)
+  map.add_alias("chili", "hot pepper")
+  map.add_nickname("chili", "capsicum")
+  map
+}
+
+test "an entry with no alias can be split into parts with new keys" {
+  var map = peppers()
+  map.remove("chili")
+  map.split("pepper", [part("black pepper", ["pepper", "p"]), part("bell pepper", ["p"])])
+  expect map.size() == 2
+  expect map.describe("pepper") == "black pepper by alias"
+  expect map.describe("bell pepper") == "bell pepper by key"
+  expect map.describe("p") == "black pepper or bell pepper"
+}
+
+test "a split with new keys is refused if it takes, repeats, invents or loses a name" {
+  var map = peppers()
+  black = part("black pepper", ["pepper", "p"])
+  expect map.split("pepper", [black, part("hot pepper")]) fails :taken("hot pepper", "chili")
+  expect map.split("pepper", [black, part("black pepper")]) fails :dealt_twice("black pepper")
+  expect map.split("pepper", [black, part("bell pepper", ["capsicum"])]) fails :not_its_name(
+    "capsicum",
+    "pepper",
+  )
+  expect map.split("pepper", [part("black pepper", ["p"]), part("bell pepper")]) fails :not_dealt(
+    "pepper"
+  )
+  expect map == peppers()
+}
+
+test "a new key may be listed among its own part's names, but not another's" {
+  var map = peppers()
+  whole = part("pepper", ["p", "bell"])
+  expect map.split("pepper", [whole, part("bell")]) fails :not_its_name("bell", "pepper")
+  expect map.split("pepper", [part("bell"), whole]) fails :not_its_name("bell", "pepper")
+  map.split("pepper", [part("bell", ["bell", "pepper", "p"])])
+  expect map.lookup("bell") is :found(bell, :key) and bell.nicknames.keys() == ["p"]
+}
+
+test "an entry's own nickname can't be a part's key, even while another entry owns it" {
+  var map = peppers()
+  map.add_alias("chili", "p")
+  expect map.split("pepper", [part("pepper"), part("p")]) fails :not_exclusive("p")
+}
+
+test "a part's new key hides another entry's nickname" {
+  var map = peppers()
+  map.split("pepper", [part("pepper", ["p"]), part("capsicum")])
+  expect map.describe("capsicum") == "capsicum by key"
+  expect map.lookup("chili") is :found(chili, _) and chili.nicknames.has("capsicum")
+  map.remove("capsicum")
+  expect map.describe("capsicum") == "chili by nickname"
 }
 
 fn message(refusal: Refusal<Text>) -> Text { "{refusal}" }

@@ -2,8 +2,9 @@
 
 part of aliasmap
 
-// One of the entries that a split makes. `key` has to be an exclusive name of the entry that's
-// split. Of `names`, an exclusive one becomes an alias, and a nickname stays a nickname.
+// One of the entries that a split makes. `key` is an exclusive name of the entry that's split, or a
+// new name that no entry owns. `names` are that entry's names: an exclusive one becomes an alias,
+// and a nickname stays a nickname.
 pub data Part<K: Key + Copy + Owned, V: Owned> { key: K, names: List<K> = [], value: V }
 
 // Replaces the entry that a name reaches by one entry for each part, and returns the old one. Each
@@ -19,11 +20,15 @@ pub fn AliasMap.split(edit self, name: K, take parts: List<Part<K, V>>) -> ignor
   }
 
   claim every id, held in old @by_id {
-    if fails refusal and (old self).picks(name, id) { is_fault_of_deal(held, old parts, refusal) }
+    if fails refusal and (old self).picks(name, id) {
+      (old self).is_fault_of_deal(held, old parts, refusal)
+    }
   }
 
   claim every id: Id {
-    if (old self).picks(name, id) { succeeds == is_fair_deal((old @by_id)[id], old parts) }
+    if (old self).picks(name, id) {
+      succeeds == (old self).is_fair_deal((old @by_id)[id], old parts)
+    }
   }
 
   claim every id: Id {
@@ -41,17 +46,16 @@ pub fn AliasMap.split(edit self, name: K, take parts: List<Part<K, V>>) -> ignor
   }
 
   id = @resolve(name)
-  check_deal(@by_id[id], parts)
+  @check_deal(@by_id[id], parts)
 
   whole = @take_out(id)
   @add_parts(whole, parts)
   whole
 }
 
-fn check_deal<K: Key + Copy + Owned, V: Owned>(whole: Entry<K, V>, parts: [Part<K, V>])
-    fails Refusal<K> {
-  claim succeeds == is_fair_deal(whole, parts)
-  claim if fails refusal { is_fault_of_deal(whole, parts, refusal) }
+fn AliasMap.check_deal(self, whole: Entry<K, V>, parts: [Part<K, V>]) fails Refusal<K> {
+  claim succeeds == @is_fair_deal(whole, parts)
+  claim if fails refusal { @is_fault_of_deal(whole, parts, refusal) }
 
   var dealt = Set<K>()
   for at, part in parts {
@@ -59,11 +63,10 @@ fn check_deal<K: Key + Copy + Owned, V: Owned>(whole: Entry<K, V>, parts: [Part<
       dealt.has(name) == any i in 0..at { parts[i].has(name) }
     }
 
-    invariant every name in dealt { whole.role_of(name) is not none }
-    invariant every i in 0..at { whole.owns(parts[i].key) }
+    invariant every i in 0..at { @is_fair_part(whole, parts[i]) }
     invariant shares_no_exclusive_name(whole, parts[..at])
 
-    check_part(whole, part, dealt)
+    @check_part(whole, part, dealt)
     dealt.add(part.key)
     dealt.extend(part.names)
   }
@@ -79,28 +82,33 @@ fn check_deal<K: Key + Copy + Owned, V: Owned>(whole: Entry<K, V>, parts: [Part<
 }
 
 // `dealt` has the names that went to earlier parts.
-fn check_part<K: Key + Copy + Owned, V: Owned>(whole: Entry<K, V>, part: Part<K, V>, dealt: Set<K>)
-    fails Refusal<K> {
+fn AliasMap.check_part(self, whole: Entry<K, V>, part: Part<K, V>, dealt: Set<K>) fails Refusal<K> {
   claim succeeds
-    == (whole.owns(part.key) and every name: K {
-      if part.has(name) {
-        whole.role_of(name) is not none and not (whole.owns(name) and dealt.has(name))
-      }
+    == (@is_fair_part(whole, part) and every name: K {
+      if part.has(name) and dealt.has(name) { whole.nicknames.has(name) }
     })
 
   claim if fails refusal {
     match refusal {
       :not_exclusive(name) => name == part.key and whole.nicknames.has(name)
+      :taken(_, _) => whole.role_of(part.key) is none and @is_taken(part.key, refusal)
       :not_its_name(name, key) =>
-        part.has(name) and whole.role_of(name) is none and key == whole.key
-      :dealt_twice(name) => part.has(name) and whole.owns(name) and dealt.has(name)
+        part.has(name) and name != part.key and whole.role_of(name) is none and key == whole.key
+      :dealt_twice(name) =>
+        part.owns(name, whole) and not whole.nicknames.has(name) and dealt.has(name)
       else => false
     }
   }
 
   if whole.nicknames.has(part.key) { fail :not_exclusive(part.key) }
-  check_name(whole, part.key, dealt)
-  for name in part.names { check_name(whole, name, dealt) }
+  if not whole.owns(part.key) and @owners.get(part.key) is some(owner) {
+    fail :taken(part.key, @by_id[owner].key)
+  }
+
+  if dealt.has(part.key) { fail :dealt_twice(part.key) }
+  for name in part.names {
+    if name != part.key { check_name(whole, name, dealt) }
+  }
 }
 
 fn check_name<K: Key + Copy + Owned, V: Owned>(whole: Entry<K, V>, name: K, dealt: Set<K>)
@@ -110,14 +118,13 @@ fn check_name<K: Key + Copy + Owned, V: Owned>(whole: Entry<K, V>, name: K, deal
 }
 
 fn AliasMap.add_parts(edit self, whole: Entry<K, V>, take parts: List<Part<K, V>>) {
-  proved require every part in parts { is_exclusive(whole, part.key) }
+  proved require every part in parts {
+    not whole.nicknames.has(part.key) and not @owners.has(part.key)
+  }
+
   proved require shares_no_exclusive_name(whole, parts)
   proved require every name: K { not (is_exclusive(whole, name) and @owners.has(name)) }
   spec first = old @next_id
-  claim every name: K {
-    if @owners.has(name) { (old @owners).has(name) or whole.owns(name) }
-  }
-
   claim every at, part in old parts { @has_part(first + at, part, whole) }
   claim every id: Id {
     first <= id < first + (old parts).size or identical(@by_id.get(id), (old @by_id).get(id))
@@ -127,7 +134,7 @@ fn AliasMap.add_parts(edit self, whole: Entry<K, V>, take parts: List<Part<K, V>
     invariant @next_id == first + at
     invariant every i in 0..at { @has_part(first + i, (old parts)[i], whole) }
     invariant every name: K {
-      if whole.owns(name) and @owners.has(name) {
+      if @owners.has(name) and not (old @owners).has(name) {
         any i in 0..at { (old parts)[i].has(name) }
       }
     }
@@ -137,17 +144,12 @@ fn AliasMap.add_parts(edit self, whole: Entry<K, V>, take parts: List<Part<K, V>
 }
 
 fn AliasMap.add_part(edit self, whole: Entry<K, V>, take part: Part<K, V>) {
-  proved require is_exclusive(whole, part.key)
-  proved require every name: K {
-    not (part.has(name) and is_exclusive(whole, name) and @owners.has(name))
-  }
+  proved require every name: K { not (part.owns(name, whole) and @owners.has(name)) }
 
   claim @has_part(old @next_id, old part, whole)
   claim @is_same_but(old self, old @next_id) and @next_id == old @next_id + 1
   claim every name: K {
-    if @owners.has(name) {
-      (old @owners).has(name) or ((old part).has(name) and whole.owns(name))
-    }
+    if @owners.has(name) { (old @owners).has(name) or (old part).owns(name, whole) }
   }
 
   spec before = part

@@ -143,7 +143,12 @@ spec fn AliasMap.is_split_of(self, before: AliasMap<K, V>, whole: Id, parts: [Pa
 
 spec fn Part.has(self, name: K) -> Bool { name == @key or @names.has(name) }
 
-// What a name of the whole entry is to this part of it.
+// Whether the name is to be this part's key or one of its aliases.
+spec fn Part.owns(self, name: K, whole: Entry<K, V>) -> Bool {
+  name == @key or (@names.has(name) and is_exclusive(whole, name))
+}
+
+// What a name is to this part of the whole entry.
 spec fn Part.role_of(self, name: K, whole: Entry<K, V>) -> Role? {
   if name == @key { return :key }
   if not @names.has(name) { return none }
@@ -157,14 +162,18 @@ spec fn AliasMap.has_part(self, id: Id, part: Part<K, V>, whole: Entry<K, V>) ->
     and every name: K { @role(id, name) == part.role_of(name, whole) }
 }
 
-// The parts have all of the entry's names and no others, and no two have the same exclusive name.
-spec fn is_fair_deal<K: Key + Copy + Owned, V: Owned>(
-  whole: Entry<K, V>,
-  parts: [Part<K, V>],
-) -> Bool {
-  (every part in parts { whole.owns(part.key) })
+// The part's key is one of the entry's exclusive names, or a new name that no entry owns. Its other
+// names are all the entry's.
+spec fn AliasMap.is_fair_part(self, whole: Entry<K, V>, part: Part<K, V>) -> Bool {
+  (whole.owns(part.key) or (whole.role_of(part.key) is none and not @owners.has(part.key)))
+    and every name in part.names { name == part.key or whole.role_of(name) is not none }
+}
+
+// Each part is fair, they have all of the entry's names, and no two have the same exclusive name.
+spec fn AliasMap.is_fair_deal(self, whole: Entry<K, V>, parts: [Part<K, V>]) -> Bool {
+  (every part in parts { @is_fair_part(whole, part) })
     and (every name: K {
-      (whole.role_of(name) is not none) == any part in parts { part.has(name) }
+      whole.role_of(name) is none or any part in parts { part.has(name) }
     })
     and shares_no_exclusive_name(whole, parts)
 }
@@ -175,17 +184,19 @@ spec fn is_exclusive<K: Key + Copy + Owned, V: Owned>(whole: Entry<K, V>, name: 
   name == whole.key or whole.aliases.has(name)
 }
 
+// Only the entry's nicknames go to more than one part.
 spec fn shares_no_exclusive_name<K: Key + Copy + Owned, V: Owned>(
   whole: Entry<K, V>,
   parts: [Part<K, V>],
 ) -> Bool {
   every i in 0..parts.size, j in 0..i, name: K {
-    not (is_exclusive(whole, name) and parts[i].has(name) and parts[j].has(name))
+    if parts[i].has(name) and parts[j].has(name) { whole.nicknames.has(name) }
   }
 }
 
 // Whether the refusal names something that's really wrong with the deal.
-spec fn is_fault_of_deal<K: Key + Copy + Owned, V: Owned>(
+spec fn AliasMap.is_fault_of_deal(
+  self,
   whole: Entry<K, V>,
   parts: [Part<K, V>],
   refusal: Refusal<K>,
@@ -195,10 +206,14 @@ spec fn is_fault_of_deal<K: Key + Copy + Owned, V: Owned>(
       and every part in parts { not part.has(name) }
     :not_its_name(name, key) => key == whole.key
       and whole.role_of(name) is none
-      and any part in parts { part.has(name) }
+      and any part in parts { part.has(name) and name != part.key }
+    :taken(name, _) => @is_taken(name, refusal)
+      and whole.role_of(name) is none
+      and any part in parts { part.key == name }
     :not_exclusive(name) => whole.nicknames.has(name) and any part in parts { part.key == name }
-    :dealt_twice(name) => whole.owns(name)
-      and any i in 0..parts.size, j in 0..i { parts[i].has(name) and parts[j].has(name) }
+    :dealt_twice(name) => not whole.nicknames.has(name) and any i in 0..parts.size, j in 0..i {
+      parts[i].owns(name, whole) and parts[j].owns(name, whole)
+    }
     else => false
   }
 }

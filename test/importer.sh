@@ -61,7 +61,7 @@ fn main() {
   Console.print(describe(pantry, :word("sea salt")))
 
   _ = pantry.split(:code(7), [
-    Part { key: :code(7), names: [:word("sea salt")], value: Stock { grams: 4 } },
+    Part { key: :code(8), names: [:code(7), :word("sea salt")], value: Stock { grams: 4 } },
     Part { key: :word("halite"), names: [:word("s")], value: Stock { grams: 8 } },
   ])
   _ = pantry.remove(:word("s")) catch :only_nickname(_, _) { Console.print("only a nickname") }

@@ -103,15 +103,19 @@ fn Model.merge(edit self, kept: Int, absorbed: Int) {
 }
 
 // Lists everything that's wrong with a deal of this row's names.
-fn Row.faults_of(self, parts: [Part<Name, Text>]) -> List<Refusal<Name>> {
+fn Model.faults_of(self, whole: Row, parts: [Part<Name, Text>]) -> List<Refusal<Name>> {
   var faults = List<Refusal<Name>>()
   for name in Name.all {
     times = parts.count(part => part.key == name or part.names.has(name))
-    if times == 0 and @names().has(name) { faults.push(:not_dealt(name)) }
-    if times > 0 and not @names().has(name) { faults.push(:not_its_name(name, @key)) }
-    if times > 1 and @exclusive().has(name) { faults.push(:dealt_twice(name)) }
-    if @nicknames.has(name) and parts.any(part => part.key == name) {
-      faults.push(:not_exclusive(name))
+    times_as_key = parts.count(part => part.key == name)
+    if whole.names().has(name) {
+      if times == 0 { faults.push(:not_dealt(name)) }
+      if times > 1 and whole.exclusive().has(name) { faults.push(:dealt_twice(name)) }
+      if times_as_key > 0 and whole.nicknames.has(name) { faults.push(:not_exclusive(name)) }
+    } else {
+      if times > times_as_key { faults.push(:not_its_name(name, whole.key)) }
+      if times_as_key > 1 { faults.push(:dealt_twice(name)) }
+      if times_as_key > 0 and @owner(name) is some(owner) { faults.push(:taken(name, owner)) }
     }
   }
 
@@ -120,7 +124,7 @@ fn Row.faults_of(self, parts: [Part<Name, Text>]) -> List<Refusal<Name>> {
 
 fn Model.split(edit self, at: Int, parts: [Part<Name, Text>]) -> Row {
   whole = copy @rows[at]
-  reasons = whole.faults_of(parts)
+  reasons = @faults_of(whole, parts)
   if not reasons.is_empty() { fail Refused { reasons } }
 
   _ = @rows.remove(at)
@@ -210,9 +214,29 @@ test "a long run gives what the model gives" (steps: [Step; 200]) {
   for at, step in steps { step_both(edit map, edit model, step, "{at}") }
 }
 
-// A random deal is nearly always refused, so this tries every deal of a busy entry into two parts.
-test "every two-way split gives what the model gives" {
+// A random deal is nearly always refused, so this tries every deal of :a into two parts with these
+// keys. Each part's other names are any of `dealt`.
+fn compare_two_way_splits(setup: [Step], dealt: [Name], first_key: Name, second_key: Name) {
   var start = AliasMap<Name, Text>.new(), start_model = Model {}
+  for at, step in setup { step_both(edit start, edit start_model, step, "{at}") }
+
+  choices = subsets(dealt)
+  for first in choices {
+    for second in choices {
+      var map = copy start, model = copy start_model
+      hands: List<(Name, List<Name>)> = [(first_key, first), (second_key, second)]
+      step_both(edit map, edit model, :split(:a, hands), "part ")
+    }
+  }
+}
+
+fn subsets(names: [Name]) -> List<List<Name>> {
+  var all: List<List<Name>> = [[]]
+  for name in names { all += all.map(subset => subset + [name]) }
+  all
+}
+
+test "every two-way split gives what the model gives" {
   setup: List<Step> = [
     :insert(:a),
     :add_alias(:a, :b),
@@ -223,17 +247,17 @@ test "every two-way split gives what the model gives" {
     :add_nickname(:e, :d),
     :add_nickname(:e, :b),
   ]
-  for at, step in setup { step_both(edit start, edit start_model, step, "{at}") }
-
-  first_key = each(Name.all)
-  second_key = each(Name.all)
-  for first in 0..32 {
-    for second in 0..32 {
-      var map = copy start, model = copy start_model
-      hands: List<(Name, List<Name>)> = [(first_key, subset(first)), (second_key, subset(second))]
-      step_both(edit map, edit model, :split(:a, hands), "part ")
-    }
-  }
+  compare_two_way_splits(setup, [:a, :b, :c, :d, :e], each(Name.all), each(Name.all))
 }
 
-fn subset(bits: Int) -> List<Name> { Name.all.filter(name => ((bits >> Int(name)) & 1) == 1) }
+// Here :c is another entry's key, :d its alias and :e its nickname, and no entry has :f.
+test "every two-way split with new keys gives what the model gives" {
+  setup: List<Step> = [
+    :insert(:a),
+    :add_nickname(:a, :b),
+    :insert(:c),
+    :add_alias(:c, :d),
+    :add_nickname(:c, :e),
+  ]
+  compare_two_way_splits(setup, [:a, :b, :d, :e, :f], each(Name.all), each(Name.all))
+}
