@@ -45,11 +45,22 @@ pub fn AliasMap.split(edit self, name: K, take parts: List<Part<K, V>>) -> ignor
     }
   }
 
+  // No other entry loses an exclusive name.
+  claim every id, held in old @by_id {
+    every other: K {
+      if held.owns(other) and not (old self).picks(name, id) { @owners.get(other) == id }
+    }
+  }
+
   id = @resolve(name)
   @check_deal(@by_id[id], parts)
 
   whole = @take_out(id)
   @add_parts(whole, parts)
+  prove every other: K {
+    if (old self).reaches(other, id) and not whole.owns(other) { not @owners.has(other) }
+  }
+
   whole
 }
 
@@ -125,6 +136,13 @@ fn AliasMap.add_parts(edit self, whole: Entry<K, V>, take parts: List<Part<K, V>
   proved require shares_no_exclusive_name(whole, parts)
   proved require every name: K { not (is_exclusive(whole, name) and @owners.has(name)) }
   spec first = old @next_id
+  claim every name: K {
+    if @owners.has(name) {
+      (old @owners).has(name) or any part in old parts { part.owns(name, whole) }
+    }
+  }
+
+  claim @next_id == first + (old parts).size
   claim every at, part in old parts { @has_part(first + at, part, whole) }
   claim every id: Id {
     first <= id < first + (old parts).size or identical(@by_id.get(id), (old @by_id).get(id))
@@ -135,7 +153,7 @@ fn AliasMap.add_parts(edit self, whole: Entry<K, V>, take parts: List<Part<K, V>
     invariant every i in 0..at { @has_part(first + i, (old parts)[i], whole) }
     invariant every name: K {
       if @owners.has(name) and not (old @owners).has(name) {
-        any i in 0..at { (old parts)[i].has(name) }
+        any i in 0..at { (old parts)[i].owns(name, whole) }
       }
     }
 
