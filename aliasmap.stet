@@ -382,6 +382,37 @@ pub fn AliasMap.merge<K: Key + Copy + Owned, V: Owned, E>(
 // absorbed entry's. It can't fail, since there would be no way to undo what it had done.
 pub fn AliasMap.merge_in_place(edit self, kept: K, absorbed: K, fold: fn(edit V, take V))
     fails Refusal<K> {
+  claim if fails {
+    identical(self, old self)
+  } else {
+    (old self).picks_one(kept) and (old self).picks_one(absorbed)
+  }
+
+  claim if not (old self).picks_one(kept) {
+    fails refusal and (old self).cannot_pick(kept, refusal)
+  } else if not (old self).picks_one(absorbed) {
+    fails refusal and (old self).cannot_pick(absorbed, refusal)
+  }
+
+  claim every id, held in old @by_id {
+    if (old self).picks(kept, id) and (old self).picks(absorbed, id) {
+      fails :same_entry(key) and key == held.key
+    }
+  }
+
+  claim every a: Id, b: Id {
+    if a != b and (old self).picks(kept, a) and (old self).picks(absorbed, b) {
+      succeeds and @is_merge_of(old self, a, b)
+    }
+  }
+
+  // Every name that reached either entry reaches the combined one, and no other name does.
+  claim every a: Id, b: Id, name: K {
+    if succeeds and (old self).picks(kept, a) and (old self).picks(absorbed, b) {
+      @reaches(name, a) == ((old self).reaches(name, a) or (old self).reaches(name, b))
+    }
+  }
+
   (id, other) = @resolve_two(kept, absorbed)
   value = @absorb(id, other)
   fold(edit @at(id).value, value)

@@ -40,6 +40,49 @@ pub fn merge_by_any<E>(
   map.merge(kept, absorbed, combine)
 }
 
+// The order of its arguments matters, and it can't panic.
+fn subtract(edit kept: Int, take absorbed: Int) { kept = kept -% absorbed }
+
+// `merge_in_place` can't claim these itself either.
+pub fn merge_by_subtracting(edit map: AliasMap<Text, Int>, kept: Text, absorbed: Text)
+    fails Refusal<Text> {
+  claim never panics
+
+  // The function is called once, or not at all if the merge is refused.
+  claim subtract.calls.size == if fails { 0 } else { 1 }
+
+  // It's given the two values, and what it leaves is the combined entry's value.
+  claim every a: Int, b: Int {
+    if succeeds and (old map).picks_value(kept, a) and (old map).picks_value(absorbed, b) {
+      map.picks_value(kept, a -% b)
+    }
+  }
+
+  map.merge_in_place(kept, absorbed, subtract)
+}
+
+// Whatever their functions do, the two merges refuse the same calls, and leave every name leading
+// to the same entries. Nothing calls this, so it also has `merge_in_place` proved for any `fold`.
+pub fn merges_agree(
+  map: AliasMap<Int, Int>,
+  kept: Int,
+  absorbed: Int,
+  combine: fn(Int, Int) -> Int,
+  fold: fn(edit Int, take Int),
+) -> ProofOnly<Bool> {
+  claim result
+
+  var merged = copy map, folded = copy map
+  var merge_refusal: Refusal<Int>? = none, fold_refusal: Refusal<Int>? = none
+  merged.merge(kept, absorbed, combine) catch refusal { merge_refusal = refusal }
+  folded.merge_in_place(kept, absorbed, fold) catch refusal { fold_refusal = refusal }
+  prove if merge_refusal is none { folded.has_same_names_as(merged) } by {
+    folded.merges_alike(merged, map, kept, absorbed)
+  }
+
+  proof_only(fold_refusal == merge_refusal and folded.has_same_names_as(merged))
+}
+
 // `value` lends a place, and such a function can't have claims. So these two read and write it.
 pub fn get_value(map: AliasMap<Text, Int>, name: Text) -> Int fails Refusal<Text> {
   claim never panics

@@ -133,6 +133,10 @@ fn AliasMap.take_out(edit self, id: Id) -> Entry<K, V> {
 // Takes an entry out, gives all its names to the kept one, and returns its value.
 fn AliasMap.absorb(edit self, kept: Id, absorbed: Id) -> V {
   proved require kept != absorbed and @by_id.has(kept) and @by_id.has(absorbed)
+  claim @is_merge_of(old self, kept, absorbed) and @next_id == old @next_id
+  claim identical(result, (old @by_id)[absorbed].value)
+  claim identical(@by_id[kept].value, (old @by_id)[kept].value)
+  claim every name: K { @owners.has(name) == (old @owners).has(name) }
 
   removed = @take_out(absorbed)
   @give_alias(kept, removed.key)

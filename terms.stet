@@ -128,6 +128,35 @@ spec fn AliasMap.is_merge_of(self, before: AliasMap<K, V>, kept: Id, absorbed: I
     }
 }
 
+// Whether each name is the same to each entry in both maps, and leads to the same entries.
+internal spec fn AliasMap.has_same_names_as(self, other: AliasMap<K, V>) -> Bool {
+  every name: K, id: Id {
+    @role(id, name) == other.role(id, name) and @reaches(name, id) == other.reaches(name, id)
+  }
+}
+
+// Whether this map has the names that a merge by these two names should leave.
+internal spec fn AliasMap.has_merged(self, before: AliasMap<K, V>, kept: K, absorbed: K) -> Bool {
+  any a: Id, b: Id {
+    before.picks(kept, a) and before.picks(absorbed, b) and @is_merge_of(before, a, b)
+  }
+}
+
+// Two merges by the same names leave the same names.
+internal proof fn AliasMap.merges_alike(
+  self,
+  other: AliasMap<K, V>,
+  before: AliasMap<K, V>,
+  kept: K,
+  absorbed: K,
+) {
+  require @has_merged(before, kept, absorbed), other.has_merged(before, kept, absorbed)
+  claim @has_same_names_as(other)
+
+  prove every name: K, id: Id { @role(id, name) == other.role(id, name) }
+  prove every name: K { @owners.has(name) == other.owners.has(name) }
+}
+
 // The parts are new entries, numbered in order.
 spec fn AliasMap.is_split_of(self, before: AliasMap<K, V>, whole: Id, parts: [Part<K, V>]) -> Bool {
   first = before.next_id
