@@ -420,6 +420,17 @@ test "many entries can share a nickname, and be merged, split and removed" {
   expect map.size() == 0 and map.lookup(-1) is :missing
 }
 
+// This would run out of time if each part's key were compared with every other's.
+test "an entry can be split into many parts with new keys" {
+  count = 50_000
+  var map = AliasMap<Int, Int>.new()
+  map.insert(0, 0)
+  map.add_nickname(0, -1)
+  map.split(0, List.filled_by(count, n => Part { key: n, names: [-1], value: n }))
+  expect map.lookup(-1) is :ambiguous(candidates)
+    and candidates.map(held => held.key) == List.filled_by(count, n => n)
+}
+
 // The random runs have only six names, so they never make a large map or a large entry.
 test "a large map lists every entry, and all the candidates of a nickname" {
   count = 20_000
