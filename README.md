@@ -60,19 +60,22 @@ Most calls take a few hash lookups. `remove`, `split` and both merges also visit
 - Any other lookup gives all the entries that have that nickname, once each and oldest first, and no others.
 - An entry has one preferred key, which isn't also its alias or nickname. Promotion doesn't change where any name leads.
 - A merge of two different entries succeeds if `combine` does, and stores its result. The names that then reach the combined entry are exactly those that reached either one.
-- A split succeeds exactly when its name picks one entry and the deal follows the rule above. Each name that reached the entry then reaches just the parts that it was dealt to, out of the new ones.
+- A merge in place of two different entries always succeeds, and stores what `fold` made of the two values. It gives the refusal that `merge` would, or else leaves every name with the same role and leading to the same entries.
+- A split succeeds exactly when its name picks one entry and the deal follows the rule above. Each name that reached the entry then reaches just the parts that it was dealt to, out of the new ones. Each part has the key that it asked for, and every other entry keeps its exclusive names.
+- `remove` succeeds exactly when an entry owns the name, and removes that entry and no other.
 - No name dangles: a lookup gives only entries that are in the map. A removed entry's exclusive names are free again.
 - `insert`, and each call below it in the table, changes nothing if it fails, and otherwise alters no entry but those that it's about.
 - `entries` lists every entry once, and `size` counts them. `value` gives the value of the entry that the name picks, and assigning to it changes nothing else.
-- A refusal gives a true reason, with the right names. `:unknown` means that the name reaches nothing, `:ambiguous` lists the keys of all its candidates, oldest first, and `:taken` names the owner. A bad deal is refused for a fault that it really has.
-- A merge calls `combine` once, or not at all if it's refused, and passes on its failure.
+- A refusal gives a true reason, with the right names. `:unknown` means that the name reaches nothing, `:ambiguous` lists the keys of all its candidates, oldest first, `:taken` names the owner, and `:only_nickname` names the one entry that the nickname reaches. A bad deal is refused for a fault that it really has.
+- A merge calls `combine` once, or not at all if it's refused, and passes on its failure. A merge in place calls `fold` once, or not at all if it's refused.
 - No call in the table panics, except that `insert` and `split` do once 2^63 entries have been made.
 
 ### Where the proofs stop
 - They're checked for Int values, with Int names. Most are checked for the demo's Text names too. Other types are only tested.
 - The rules about `value` are proved in proved.stet, for Text names alone. So are the rules that `merge` never panics and about its calls of `combine`, for one function that can fail but can't panic. If your `combine` panics, so does the merge.
+- That `merge_in_place` never panics, how often it calls `fold` and what value it stores are proved there too, for Text names and one `fold` that can't panic. If yours does, so does the merge. Its names and refusals are proved for any `fold`, and their agreement with `merge` for Int names alone.
 - Your own `must not panic` accepts `lookup`, but not `value` or a call that changes the map, since their code has a `panic` in it. `must only panic explicitly` accepts every call.
 - They assume that memory doesn't run out, and don't say how long a call takes.
 
 ## What's only tested
-The wording of each refusal's message, and that the calls stay quick with 50,000 entries or names, if the values are Ints. The tests also compare the package with a plain list of entries, on random runs of every operation and on every two-way split of one entry. The scripts in test/ add the package to new projects, and release and run them. One is the example above. The other makes every call, with its own name type, values that can't be copied and both `must` lines.
+The wording of each refusal's message, and that the calls stay quick with 50,000 entries or names, if the values are Ints, or lists that are merged in place. That `merge_in_place` copies neither value isn't a claim: it's tested with values that the compiler refuses to copy. The tests also compare the package with a plain list of entries, on random runs of every operation and on every two-way split of two sample entries, with old keys and new. The scripts in test/ add the package to new projects, and release and run them. One is the example above. The other makes every call, with its own name type, values that can't be copied and both `must` lines.
