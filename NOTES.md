@@ -11,10 +11,13 @@ None.
 5. A split loses no name: each one goes to the parts that it was dealt to. It never takes another entry's exclusive name.
 6. Removal leaves no name dangling, and removing by a name only ever removes the entry that owns that name.
 7. A refused change changes nothing, and no change touches an entry that it wasn't about.
+8. A load is all or nothing, and the order of its rows never decides which.
+9. After a load, every exclusive name that the map had still leads to the same entry, and all of a row's exclusive names lead to one entry.
+10. A map's rows, loaded into an empty map, answer every lookup as that map did.
 
 ## Other rules
 - Names are compared exactly. A caller who wants "Meter" to find "meter" folds the case first.
-- A name has one role in an entry. If it would get two, by an addition or a merge, the stronger stays: key, then alias, then nickname.
+- A name has one role in an entry. If it would get two, by an addition, a merge or a load, the stronger stays: key, then alias, then nickname.
 - Adding a name that the entry already has is not an error, and nor is listing a name twice in one part of a split. Inserting a key that's in use is.
 - If a call could be refused for several reasons, a name that doesn't pick an entry comes first, and `kept` before `absorbed`. A deal with several faults is refused for any one of them.
 - A name may be one entry's exclusive name and another's nickname. The nickname is hidden, with no warning, and works again once the exclusive name is gone. That includes a part's new key.
@@ -25,3 +28,7 @@ None.
 - One of the entry's own nicknames can't be a part's key. That's `:not_exclusive`, even if another entry owns the name.
 - For the order of candidates, a merged entry is as old as the one that was kept, and a split's parts are new, in the order given.
 - An entry's aliases and nicknames are in no particular order.
+- A row is matched against the map as it was before the load, so a name that one row brings never makes another row match. Two rows that are added can't share an exclusive name, even if the rows are the same.
+- A refused load lists every clash once: bridges by row, and then contested names in the order that they first appear as a key or an alias. A row that bridges joins no entry, so two that bridge the same entries still contest a new name that they share.
+- Shifts come in the order that their names first appear in the table, in any role. For both orders, a row is read as its key, then its aliases, then its nicknames.
+- A load calls `fold` once for each row that joins, in table order, and never if it's refused.

@@ -3,7 +3,7 @@
 
 pub module
 
-part split, steps, terms
+part rows, split, steps, terms
 
 import ./entry
 import ./nicknames { Id, NicknameIndex }
