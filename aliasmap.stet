@@ -3,7 +3,7 @@
 
 pub module
 
-part rows, split, steps, terms
+part load, plan, rows, split, steps, terms
 
 import ./entry
 import ./nicknames { Id, NicknameIndex }
@@ -21,7 +21,7 @@ pub type AliasMap<K: Key + Copy + Owned, V: Owned> {
 }
   claim every id, _ in @by_id { id < @next_id }
   // Only making an entry uses up an id.
-  claim every pub method except [insert, split, value] { @next_id == old @next_id }
+  claim every pub method except [insert, load, split, value] { @next_id == old @next_id }
   // `owners` has each entry's exclusive names, and nothing else.
   claim every name, id in @owners { @by_id.has(id) and @by_id[id].owns(name) }
   claim every id, held in @by_id {

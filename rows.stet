@@ -10,6 +10,22 @@ pub data Row<K: Key + Copy + Owned, V: Owned> {
   value: V,
 }
 
+fn Row.exclusive_names(self) -> List<K> { [@key] + @aliases }
+
+// Given some names of each row, returns the rows that have each name, ascending. The names are in
+// the order that they first appear.
+fn rows_by_name<K: Key + Copy + Owned>(names_by_row: [List<K>]) -> Map<K, List<Int>> {
+  var index = Map<K, List<Int>>()
+  for at, names in names_by_row {
+    for name in names {
+      edit rows = index.get_or_insert(name, [])
+      if rows.last() != at { rows.push(at) }
+    }
+  }
+
+  index
+}
+
 // Uses up the map, and returns a row for each entry, oldest first. Hidden nicknames are included.
 pub fn AliasMap.into_rows(take self) -> List<Row<K, V>> {
   var pairs = (take @by_id).into_list()

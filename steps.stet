@@ -19,7 +19,7 @@ fn AliasMap.add_entry(edit self, key: K, take value: V) -> Id {
   id
 }
 
-// `insert` and `split` may panic here, so this has to say when.
+// `insert`, `split` and `load` may panic here, so this has to say when.
 fn AliasMap.out_of_ids(self) -> never {
   proved require @next_id == id_limit
 

@@ -1,5 +1,5 @@
 // Examples of `load`, `preview` and `into_rows`, as an importer would call them.
-import aliasmap { AliasMap, Row }
+import aliasmap { AliasMap, LoadRefusal, Report, Row }
 
 type Pantry = AliasMap<Text, List<Int>>
 type Line = Row<Text, List<Int>>
@@ -39,4 +39,138 @@ test "a map's rows come oldest first, with their hidden nicknames" {
     row("scallion", [], ["coriander", "dhania", "onion"], 4),
   ]
   expect Pantry.new().into_rows().is_empty()
+}
+
+// Describes a lookup in a few words, such as "meter by alias".
+fn describe<V: Owned>(map: AliasMap<Text, V>, name: Str) -> Text {
+  match map.lookup(name) {
+    :found(found, role) => "{found.key} by {role.name}"
+    :ambiguous(candidates) => candidates.map(candidate => candidate.key).join(" or ")
+    :missing => "missing"
+  }
+}
+
+// Loads the rows, and checks that the preview agrees and that just the joining rows are folded.
+fn load(edit map: Pantry, rows: List<Line>) -> Report<Text> {
+  previewed = map.preview(rows)
+  var folded = List<List<Int>>(), joining = List<List<Int>>()
+  report = map.load(rows, (kept, taken) => {
+    folded.push(taken)
+    kept.append(taken)
+  })
+
+  for at, line in rows {
+    if report.outcomes[at] is :joined(_) { joining.push(line.value) }
+  }
+
+  expect report == previewed and folded == joining
+  report
+}
+
+// Returns why the pantry refuses the rows, and checks that the preview agrees and nothing changes.
+fn refusal_of(rows: List<Line>) -> LoadRefusal<Text> {
+  var map = pantry()
+  _ = map.load(rows, (_kept, _taken) => panic("a refused load doesn't fold")) catch refusal {
+    expect map == pantry()
+    expect map.preview(rows) fails LoadRefusal { clashes: refusal.clashes }
+    return refusal
+  }
+
+  panic("the load should be refused")
+}
+
+test "rows that match nothing are added in order, with each name in its strongest role" {
+  var map = Pantry.new()
+  report = load(edit map, [
+    row("meter", ["metre", "meter", "metre"], ["m", "metre"], 1),
+    row("mile", [], ["m"], 2),
+    row("minute", ["min"], ["m"], 3),
+  ])
+  expect report == Report { outcomes: [:added, :added, :added] }
+  expect map.lookup("meter") is :found(meter, :key)
+    and meter.aliases.keys() == ["metre"]
+    and meter.nicknames.keys() == ["m"]
+  expect describe(map, "m") == "meter or mile or minute"
+  expect load(edit map, []) == Report { outcomes: [] }
+}
+
+test "several rows may join one entry, and share a new name" {
+  var map = pantry()
+  report = load(edit map, [
+    row("aubergine", ["brinjal"], [], 5),
+    row("courgette", ["zucchini"], [], 6),
+    row("brinjal", ["eggplant", "baingan"], [], 7),
+  ])
+  expect report == Report { outcomes: [:joined("eggplant"), :added, :joined("eggplant")] }
+  expect map.size() == 5
+  expect describe(map, "baingan") == "eggplant by alias" and map.value("baingan") == [1, 5, 7]
+}
+
+test "a row doesn't match by a name that another row brings" {
+  refusal = refusal_of([
+    row("aubergine", ["brinjal"], [], 5),
+    row("courgette", ["zucchini"], [], 6),
+    row("brinjal", ["baingan"], [], 7),
+  ])
+  expect refusal.clashes == [:contested("brinjal", [0, 2])]
+}
+
+test "a refusal has a line for every clash" {
+  refusal = refusal_of([
+    row("courgette", ["zucchini"], [], 5),
+    row("coriander", ["coriander leaf", "kothimir"], [], 6),
+    row("leek", [], [], 7),
+    row("kothimir", ["zucchini"], [], 8),
+    row("scallion", ["aubergine", "cilantro"], [], 9),
+    row("eggplant", [], [], 10),
+  ])
+  expect "{refusal}" == """
+    row 1 matches each of ["cilantro", "coriander"]
+    row 4 matches each of ["eggplant", "cilantro", "scallion"]
+    the name zucchini is claimed by rows [0, 3]
+    the name kothimir is claimed by rows [1, 3]
+    """
+}
+
+test "rows that bridge the same entries still contest a new name" {
+  bridge = row("herb", ["coriander", "cilantro", "herb"], [], 5)
+  expect refusal_of([bridge, bridge]).clashes == [
+    :bridges(0, ["cilantro", "coriander"]),
+    :bridges(1, ["cilantro", "coriander"]),
+    :contested("herb", [0, 1]),
+  ]
+}
+
+test "a nickname neither contests a name nor decides its place among the clashes" {
+  refusal = refusal_of([row("a", [], ["c"], 5), row("b", ["c"], [], 6), row("c", ["b"], [], 7)])
+  expect refusal.clashes == [:contested("b", [1, 2]), :contested("c", [1, 2])]
+}
+
+test "a map can be rebuilt from its rows, with its candidates in the same order" {
+  var map = Pantry.new()
+  report = load(edit map, rearranged_pantry().into_rows())
+  expect report == Report { outcomes: [:added, :added, :added] }
+  expect describe(map, "dhania") == "coriander leaf or coriander or scallion"
+  map.remove("coriander")
+  expect describe(map, "coriander") == "scallion by nickname"
+}
+
+// This can't be copied.
+unique type Jar { label: Text, inside: List<Jar> = [] }
+
+test "two maps whose values can't be copied can be joined" {
+  var first = AliasMap<Text, Jar>.new(), second = AliasMap<Text, Jar>.new()
+  first.insert("salt", Jar { label: "fine" })
+  first.add_alias("salt", "halite")
+  second.insert("halite", Jar { label: "coarse" })
+  second.add_alias("halite", "rock salt")
+  second.insert("sugar", Jar { label: "sweet" })
+
+  rows = second.into_rows()
+  previewed = first.preview(rows)
+  expect previewed == Report { outcomes: [:joined("salt"), :added] }
+  expect first.load(rows, (outer, inner) => outer.inside.push(inner)) == previewed
+  expect first.size() == 2 and describe(first, "rock salt") == "salt by alias"
+  expect first.value("rock salt").label == "fine"
+  expect first.value("rock salt").inside.map(jar => jar.label) == ["coarse"]
 }
