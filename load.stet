@@ -5,8 +5,9 @@ part of aliasmap
 // What became of a row. `:joined` has the entry's preferred key.
 pub type Outcome<K: Key + Copy + Owned> = added | joined(K)
 
-// What a load did, with an outcome for each row.
-pub data Report<K: Key + Copy + Owned> { outcomes: List<Outcome<K>> }
+// What a load did. There's an outcome for each row, and the shifts are in the order that their
+// names first appear in the table.
+pub data Report<K: Key + Copy + Owned> { outcomes: List<Outcome<K>>, shifts: List<Shift<K>> = [] }
 
 // Loads every row, or none if there's a clash. A row matches each entry that, before the load,
 // owned its key or one of its aliases. If it matches none, it's added. If it matches one, that
@@ -17,10 +18,10 @@ pub fn AliasMap.load(
   take rows: List<Row<K, V>>,
   fold: fn(edit V, take V),
 ) -> ignorable Report<K> fails LoadRefusal<K> {
-  joins = @plan(rows)
-  report = @report(joins)
+  plan = @plan(rows)
+  report = @report(rows, plan)
   for at, row in take rows {
-    if joins[at] is some(id) { @join_row(id, row, fold) } else { @add_row(row) }
+    if plan.joins[at] is some(id) { @join_row(id, row, fold) } else { @add_row(row) }
   }
 
   report
@@ -28,11 +29,11 @@ pub fn AliasMap.load(
 
 // Returns the report or the refusal that `load` would, and changes nothing.
 pub fn AliasMap.preview(self, rows: [Row<K, V>]) -> Report<K> fails LoadRefusal<K> {
-  @report(@plan(rows))
+  @report(rows, @plan(rows))
 }
 
-fn AliasMap.report(self, joins: [Id?]) -> Report<K> {
-  Report { outcomes: joins.map(join => @outcome_of(join)) }
+fn AliasMap.report(self, rows: [Row<K, V>], plan: Plan<K>) -> Report<K> {
+  Report { outcomes: plan.joins.map(join => @outcome_of(join)), shifts: @shifts(rows, plan) }
 }
 
 fn AliasMap.outcome_of(self, join: Id?) -> Outcome<K> {

@@ -14,6 +14,9 @@ pub spec fn NicknameIndex.has(self, name: K, id: Id) -> Bool {
   @sharers.get(name) is some(ids) and ids.has(id)
 }
 
+// Whether any entry has the nickname.
+pub fn NicknameIndex.is_used(self, name: K) -> Bool { @sharers.has(name) }
+
 // Returns the entries that have the nickname, oldest first.
 pub fn NicknameIndex.sharers_of(self, name: K) -> List<Id> {
   claim every id: Id { result.has(id) == @has(name, id) }

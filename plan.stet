@@ -26,8 +26,15 @@ LoadRefusal<K: Key + Copy + Owned + Shown> is Shown {
   fn text(self) -> Text { @clashes.map(clash => clash.text()).join("\n") }
 }
 
-// Returns the entry that each row joins, or none for a row that's added.
-fn AliasMap.plan(self, rows: [Row<K, V>]) -> List<Id?> fails LoadRefusal<K> {
+// What a load that has no clash is to do.
+type Plan<K: Key + Copy + Owned> {
+  // The entry that each row joins, or none for a row that's added.
+  joins: List<Id?>,
+  // The rows that have each new exclusive name.
+  claimants: Map<K, List<Int>>,
+}
+
+fn AliasMap.plan(self, rows: [Row<K, V>]) -> Plan<K> fails LoadRefusal<K> {
   var joins = List<Id?>(), clashes = List<Clash<K>>()
   for at, row in rows {
     ids = @matches_of(row)
@@ -35,17 +42,22 @@ fn AliasMap.plan(self, rows: [Row<K, V>]) -> List<Id?> fails LoadRefusal<K> {
     joins.push(if ids is [id] { id } else { none })
   }
 
-  for name, claimants in rows_by_name(rows.map(row => @unowned_names(row))) {
-    if not go_together(claimants, joins) { clashes.push(:contested(name, claimants)) }
+  claimants = rows_by_name(rows.map(row => @unowned_names(row)))
+  for name, claiming in claimants {
+    if not go_together(claiming, joins) { clashes.push(:contested(name, claiming)) }
   }
 
   if not clashes.is_empty() { fail LoadRefusal { clashes } }
-  joins
+  Plan { joins, claimants }
 }
 
 // Returns the entries that own the row's key or one of its aliases, oldest first.
 fn AliasMap.matches_of(self, row: Row<K, V>) -> List<Id> {
-  var ids = row.exclusive_names().filter_map(name => @owners.get(name))
+  oldest_first(row.exclusive_names().filter_map(name => @owners.get(name)))
+}
+
+// Sorts the ids, and drops any repeats.
+fn oldest_first(take ids: List<Id>) -> List<Id> {
   ids.sort()
   ids.dedup()
   ids

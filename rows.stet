@@ -12,6 +12,8 @@ pub data Row<K: Key + Copy + Owned, V: Owned> {
 
 fn Row.exclusive_names(self) -> List<K> { [@key] + @aliases }
 
+fn Row.names(self) -> List<K> { @exclusive_names() + @nicknames }
+
 // Given some names of each row, returns the rows that have each name, ascending. The names are in
 // the order that they first appear.
 fn rows_by_name<K: Key + Copy + Owned>(names_by_row: [List<K>]) -> Map<K, List<Int>> {

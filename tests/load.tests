@@ -1,5 +1,5 @@
 // Examples of `load`, `preview` and `into_rows`, as an importer would call them.
-import aliasmap { AliasMap, LoadRefusal, Report, Row }
+import aliasmap { AliasMap, LoadRefusal, Report, Row, Shift }
 
 type Pantry = AliasMap<Text, List<Int>>
 type Line = Row<Text, List<Int>>
@@ -144,6 +144,54 @@ test "rows that bridge the same entries still contest a new name" {
 test "a nickname neither contests a name nor decides its place among the clashes" {
   refusal = refusal_of([row("a", [], ["c"], 5), row("b", ["c"], [], 6), row("c", ["b"], [], 7)])
   expect refusal.clashes == [:contested("b", [1, 2]), :contested("c", [1, 2])]
+}
+
+test "a name shifts when a row hides or shares it, but not when the row's nickname is hidden" {
+  var map = pantry()
+  report =
+    load(edit map, [row("onion", [], ["eggplant"], 5), row("cumin", [], ["dhania", "onion"], 6)])
+  expect report.outcomes == [:added, :added]
+  expect report.shifts == [
+    Shift { name: "onion", before: ["scallion"], after: ["onion"] },
+    Shift {
+      name: "dhania",
+      before: ["cilantro", "coriander"],
+      after: ["cilantro", "coriander", "cumin"],
+    },
+  ]
+  expect describe(map, "eggplant") == "eggplant by key"
+  map.remove("eggplant")
+  expect describe(map, "eggplant") == "onion by nickname"
+}
+
+test "a row's names join in the roles that a merge gives, and a new role alone isn't a shift" {
+  var map = pantry()
+  report = load(edit map, [
+    row("dhania", ["cilantro"], ["coriander leaf"], 5),
+    row("scallion", ["onion"], [], 6),
+  ])
+  expect report.outcomes == [:joined("cilantro"), :joined("scallion")]
+  expect report.shifts
+    == [Shift { name: "dhania", before: ["cilantro", "coriander"], after: ["cilantro"] }]
+  expect map.lookup("cilantro") is :found(cilantro, :key)
+    and cilantro.value == [2, 5]
+    and cilantro.aliases.keys().sorted() == ["coriander leaf", "dhania"]
+    and cilantro.nicknames.is_empty()
+  expect map.lookup("coriander") is :found(coriander, :key) and coriander.nicknames.has("dhania")
+  expect describe(map, "onion") == "scallion by alias"
+}
+
+test "a shift lists each entry once and by age, whatever the order of the rows" {
+  var map = pantry()
+  keys: List<Text> = ["leek", "coriander", "aubergine", "eggplant", "scallion", "chive"]
+  report = load(edit map, keys.map(key => row(key, [], ["onion", "onion"], 5)))
+  expect report.shifts == [
+    Shift {
+      name: "onion",
+      before: ["scallion"],
+      after: ["eggplant", "coriander", "scallion", "leek", "chive"],
+    },
+  ]
 }
 
 test "a map can be rebuilt from its rows, with its candidates in the same order" {
