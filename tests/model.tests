@@ -1,5 +1,5 @@
 // Compares the package with a plain list of entries, oldest first, that has no indexes.
-import aliasmap { AliasMap, Entry, Part, Refusal, Role }
+import aliasmap { AliasMap, Clash, Entry, Outcome, Part, Refusal, Report, Role, Shift }
 
 // With so few names, random steps often collide.
 type Name = a | b | c | d | e | f
@@ -180,7 +180,10 @@ fn step_both(edit map: AliasMap<Name, Text>, edit model: Model, step: Step, valu
   { should_return = model.apply(step, value) } catch refused { reasons = refused.reasons }
   expect returned == should_return
   if refusal is some(given) { expect reasons.has(given) } else { expect reasons.is_empty() }
+  compare(map, model)
+}
 
+fn compare(map: AliasMap<Name, Text>, model: Model) {
   rows = map.entries().map(entry => row_of(entry))
   expect map.size() == model.rows.size
   expect rows.sorted_by(row => Int(row.key)) == model.rows.sorted_by(row => Int(row.key))
@@ -260,4 +263,144 @@ test "every two-way split with new keys gives what the model gives" {
     :add_nickname(:c, :e),
   ]
   compare_two_way_splits(setup, [:a, :b, :d, :e, :f], each(Name.all), each(Name.all))
+}
+
+type Answer = loaded(Report<Name>) | refused(List<Clash<Name>>)
+
+fn first_appearances(names: [Name]) -> List<Name> {
+  var seen = List<Name>()
+  for name in names { seen.push_unique(name) }
+  seen
+}
+
+// Returns the keys of the entries that a table's row matches.
+fn Model.matches(self, row: Row) -> List<Name> {
+  @rows
+    .filter(held => held.exclusive().any(name => row.exclusive().has(name)))
+    .map(held => held.key)
+}
+
+fn Model.clashes(self, lines: [Row]) -> List<Clash<Name>> {
+  var clashes = List<Clash<Name>>()
+  for at, row in lines {
+    if @matches(row).size > 1 { clashes.push(:bridges(at, @matches(row))) }
+  }
+
+  for name in first_appearances(lines.flat_map(row => row.exclusive())) {
+    claiming = List.filled_by(lines.size, at => at).filter(at => lines[at].exclusive().has(name))
+    join_one = @rows.any(held => claiming.all(at => @matches(lines[at]) == [held.key]))
+    if @owner(name) is none and claiming.size > 1 and not join_one {
+      clashes.push(:contested(name, claiming))
+    }
+  }
+
+  clashes
+}
+
+// The package predicts the shifts. This finds them by looking each name up before and after.
+fn Model.load(edit self, lines: [Row]) -> Answer {
+  clashes = @clashes(lines)
+  if not clashes.is_empty() { return :refused(clashes) }
+
+  before = copy self
+  var outcomes = List<Outcome<Name>>(), shifts = List<Shift<Name>>()
+  for row in lines {
+    @rows.push(row)
+    if before.matches(row) is [key] {
+      @merge(before.position(key), @rows.size - 1)
+      outcomes.push(:joined(key))
+    } else {
+      outcomes.push(:added)
+    }
+  }
+
+  for edit row in @rows { row.tidy() }
+  for name in first_appearances(lines.flat_map(row => row.names())) {
+    was = before.reached(name).map(row => row.key)
+    now = @reached(name).map(row => row.key)
+    if not was.is_empty() and was != now { shifts.push(Shift { name, before: was, after: now }) }
+  }
+
+  :loaded(Report { outcomes, shifts })
+}
+
+fn add_text(edit kept: Text, take taken: Text) { kept.add("+{taken}") }
+
+// Previews and loads a table, and compares everything that a caller can see.
+fn load_both(edit map: AliasMap<Name, Text>, edit model: Model, lines: [Row]) {
+  rows = lines.map(row => aliasmap.Row {
+    key: row.key,
+    aliases: row.aliases,
+    nicknames: row.nicknames,
+    value: row.value,
+  })
+
+  previewed = Answer.loaded(map.preview(rows)) catch refusal { :refused(refusal.clashes) }
+  loaded = Answer.loaded(map.load(rows, add_text)) catch refusal { :refused(refusal.clashes) }
+  expect loaded == model.load(lines) and previewed == loaded
+  compare(map, model)
+}
+
+// Rows with more names than this nearly always clash.
+data ShortRow { key: Name, alias: Name?, nicknames: [Name?; 2] }
+
+fn ShortRow.row(self, value: Str) -> Row {
+  aliases = [@alias].filter_map(name => name)
+  Row { key: @key, aliases, nicknames: @nicknames.filter_map(name => name), value }
+}
+
+test "any table gives what the model gives" (steps: [Step; 30], lines: List<Row>) {
+  var map = AliasMap<Name, Text>.new(), model = Model {}
+  for at, step in steps { step_both(edit map, edit model, step, "{at}") }
+  load_both(edit map, edit model, lines)
+}
+
+test "short loads among other steps give what the model gives" (
+  rounds: [([Step; 8], [ShortRow?; 4]); 25],
+) {
+  var map = AliasMap<Name, Text>.new(), model = Model {}
+  for round, (steps, drawn) in rounds {
+    short = drawn.filter_map(row => row)
+    load_both(edit map, edit model, List.filled_by(short.size, at => short[at].row("{round}.{at}")))
+    for step in steps { step_both(edit map, edit model, step, "{round}") }
+  }
+}
+
+test "a map that's rebuilt from its rows answers as it did" (steps: [Step; 100]) {
+  var map = AliasMap<Name, Text>.new(), model = Model {}
+  for at, step in steps {
+    step_both(edit map, edit model, step, "{at}")
+    var rebuilt = AliasMap<Name, Text>.new()
+    rebuilt.load((copy map).into_rows(), add_text)
+    compare(rebuilt, model)
+  }
+}
+
+// Each row has at most one alias and one nickname. Here :c is an alias and a hidden nickname, :d is
+// a shared nickname and :e a lone one, and no entry has :f.
+test "every table of two short rows gives what the model gives" {
+  setup: List<Step> = [
+    :insert(:a),
+    :insert(:b),
+    :add_alias(:a, :c),
+    :add_nickname(:b, :c),
+    :add_nickname(:b, :d),
+    :add_nickname(:a, :d),
+    :add_nickname(:b, :e),
+  ]
+  var start = AliasMap<Name, Text>.new(), start_model = Model {}
+  for at, step in setup { step_both(edit start, edit start_model, step, "{at}") }
+
+  seconds = short_rows(each(Name.all), "second")
+  for first in short_rows(each(Name.all), "first") {
+    for second in seconds {
+      var map = copy start, model = copy start_model
+      load_both(edit map, edit model, [first, second])
+    }
+  }
+}
+
+fn short_rows(key: Name, value: Str) -> List<Row> {
+  choices = subsets(Name.all).filter(names => names.size <= 1)
+  choices.flat_map(aliases => choices.map(nicknames => Row { key, aliases, nicknames, value }))
 }
