@@ -222,3 +222,32 @@ test "two maps whose values can't be copied can be joined" {
   expect first.value("rock salt").label == "fine"
   expect first.value("rock salt").inside.map(jar => jar.label) == ["coarse"]
 }
+
+// This would run out of time if a load visited every sharer of a nickname that doesn't shift.
+test "a small table loads quickly, even if the whole map shares its nickname" {
+  count = 50_000
+  var map = Pantry.new()
+  rows = List.filled_by(count, n => row("{n}", [], ["x", "hidden"], n))
+  _ = load(edit map, rows + [row("hidden", [], [], 0)])
+  for n in 0..count {
+    report = load(edit map, [rows[n], row("new {n}", [], ["hidden"], n)])
+    expect report == Report { outcomes: [:joined("{n}"), :added] }
+  }
+}
+
+// This would run out of time if a row's cost grew with its entry's names or value, or if rows or
+// matches were compared in pairs.
+test "many rows can join one entry, and one row can bridge many" {
+  count = 50_000
+  var map = pantry()
+  rows = List.filled_by(count, n => row("alias {n}", ["brinjal", "eggplant"], ["dhania"], n))
+  expect load(edit map, rows).shifts.size == 1
+  for line in rows { expect load(edit map, [line]).shifts.is_empty() }
+  expect map.value("brinjal").size == 1 + 2 * count
+
+  keys = List.filled_by(count, n => "key {n}")
+  _ = load(edit map, keys.map(key => row(key, [], [], 0)))
+  expect map.preview([row("all", keys.reversed(), [], 0)]) fails LoadRefusal {
+    clashes: [:bridges(0, keys)],
+  }
+}
