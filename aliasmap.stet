@@ -3,7 +3,7 @@
 
 pub module
 
-part load, plan, rows, shifts, split, steps, terms
+part load, load_lemmas, load_terms, plan, rows, shifts, split, steps, terms
 
 import ./entry
 import ./nicknames { Id, NicknameIndex }

@@ -18,21 +18,62 @@ pub fn AliasMap.load(
   take rows: List<Row<K, V>>,
   fold: fn(edit V, take V),
 ) -> ignorable Report<K> fails LoadRefusal<K> {
-  plan = @plan(rows)
-  report = @report(rows, plan)
-  for at, row in take rows {
-    if plan.joins[at] is some(id) { @join_row(id, row, fold) } else { @add_row(row) }
+  spec before = old self
+  claim succeeds == before.can_load(old rows)
+  claim if fails refusal {
+    identical(self, before) and before.are_clashes(old rows, refusal.clashes)
   }
 
+  claim if succeeds { before.are_outcomes(old rows, result.outcomes) }
+  claim before.next_id <= @next_id <= before.next_id + (old rows).size
+
+  // Every exclusive name leads where it did, and all of a row's lead to one entry.
+  claim @keeps_entries_of(before)
+  claim every row in old rows, name: K {
+    if succeeds and row.owns(name) {
+      @owners.has(name) and @owners.get(name) == @owners.get(row.key)
+    }
+  }
+
+  claim if succeeds { @has_names_of(before, old rows) }
+  claim every row in old rows, id: Id {
+    if succeeds and before.joins(row, id) { @is_home_of(row, id) }
+  }
+
+  claim every row in old rows {
+    if succeeds and before.is_new(row) { @has_added(before, row) }
+  }
+
+  claim every i, row in old rows, j in 0..i {
+    if succeeds and before.is_new(row) { @is_older((old rows)[j].key, row.key) }
+  }
+
+  // An entry that no row joins is left alone.
+  claim every id, held in before.by_id {
+    (@by_id.has(id) and identical(@by_id[id], held))
+      or any row in old rows { before.joins(row, id) }
+  }
+
+  plan = @plan(rows)
+  report = @report(rows, plan)
+  @place_rows(rows, plan.joins, fold)
   report
 }
 
 // Returns the report or the refusal that `load` would, and changes nothing.
 pub fn AliasMap.preview(self, rows: [Row<K, V>]) -> Report<K> fails LoadRefusal<K> {
+  claim never panics
+  claim succeeds == @can_load(rows)
+  claim if fails refusal { @are_clashes(rows, refusal.clashes) }
+  claim if succeeds { @are_outcomes(rows, result.outcomes) }
+
   @report(rows, @plan(rows))
 }
 
 fn AliasMap.report(self, rows: [Row<K, V>], plan: Plan<K>) -> Report<K> {
+  proved require @is_plan(rows, plan)
+  claim @are_outcomes(rows, result.outcomes)
+
   Report { outcomes: plan.joins.map(join => @outcome_of(join)), shifts: @shifts(rows, plan) }
 }
 
@@ -40,18 +81,127 @@ fn AliasMap.outcome_of(self, join: Id?) -> Outcome<K> {
   if join is some(id) { :joined(@at(id).key) } else { :added }
 }
 
+fn AliasMap.place_rows(
+  edit self,
+  take rows: List<Row<K, V>>,
+  joins: [Id?],
+  fold: fn(edit V, take V),
+) {
+  require joins.size == rows.size
+  proved require @can_place(rows, joins)
+  spec before = old self
+  spec given = old rows
+  claim before.next_id <= @next_id <= before.next_id + given.size
+  claim @keeps_entries_of(before) and @has_names_of(before, given)
+  claim every at, row in given {
+    if joins[at] is some(id) { @is_home_of(row, id) } else { @has_added(before, row) }
+  }
+
+  claim every i in 0..given.size, j in 0..i {
+    if joins[i] is none { @is_older(given[j].key, given[i].key) }
+  }
+
+  claim every id, held in before.by_id { identical(@by_id.get(id), some(held)) or joins.has(id) }
+
+  // The entry that each row went to.
+  spec var homes: [Id] = []
+  for at, row in take rows {
+    invariant homes.size == at and before.next_id <= @next_id <= before.next_id + at
+    invariant @keeps_entries_of(before)
+    invariant every i in 0..at { @by_id.has(homes[i]) and @is_home_of(given[i], homes[i]) }
+    invariant every i in 0..at, name: K {
+      if given[i].owns(name) { @owners.get(name) == homes[i] }
+    }
+
+    invariant every name: K {
+      if @owners.has(name) {
+        before.owners.has(name) or any i in 0..at { given[i].owns(name) }
+      }
+    }
+
+    invariant every name: K, id: Id {
+      @has_name(id, name)
+        == (before.has_name(id, name) or any i in 0..at { homes[i] == id and given[i].has(name) })
+    }
+
+    invariant every i in 0..at {
+      if joins[i] is some(id) { homes[i] == id } else { @has_added(before, given[i]) }
+    }
+
+    invariant every i in 0..at, j in 0..i {
+      if joins[i] is none { homes[j] < homes[i] }
+    }
+
+    invariant every id, held in before.by_id {
+      identical(@by_id.get(id), some(held)) or joins.has(id)
+    }
+
+    spec homes = homes + [joins[at] else @next_id]
+    if joins[at] is some(id) { @join_row(id, row, fold) } else { @add_row(row) }
+  }
+}
+
 fn AliasMap.add_row(edit self, take row: Row<K, V>) {
+  proved require every name: K { not (row.owns(name) and @owners.has(name)) }
+  spec made = old @next_id
+  claim @has_placed(old self, old row, made) and @next_id == made + 1
+  claim @is_key_of((old row).key, made) and identical(@by_id[made].value, (old row).value)
+
   Row { key, aliases, nicknames, value } = take row
   id = @add_entry(key, value)
   @give_names(id, aliases, nicknames)
 }
 
 fn AliasMap.join_row(edit self, id: Id, take row: Row<K, V>, fold: fn(edit V, take V)) {
+  proved require @by_id.has(id)
+  proved require every name: K {
+    if row.owns(name) and @owners.has(name) { @owners[name] == id }
+  }
+
+  claim @has_placed(old self, old row, id) and @next_id == old @next_id
+  claim @is_key_of((old @by_id)[id].key, id)
+
   @give_names(id, row.exclusive_names(), row.nicknames)
   fold(edit @at(id).value, take row.value)
 }
 
 fn AliasMap.give_names(edit self, id: Id, aliases: [K], nicknames: [K]) {
-  for alias in aliases { @give_alias(id, alias) }
-  for nickname in nicknames { @give_nickname(id, nickname) }
+  proved require @by_id.has(id)
+  proved require every alias in aliases { not @owners.has(alias) or @owners[alias] == id }
+  claim @changes_only_names_of(old self, id) and @is_key_of((old @by_id)[id].key, id)
+  claim every name: K {
+    @owners.get(name) == if aliases.has(name) { some(id) } else { (old @owners).get(name) }
+  }
+
+  claim every name: K {
+    @has_name(id, name)
+      == ((old self).has_name(id, name) or aliases.has(name) or nicknames.has(name))
+  }
+
+  for at, alias in aliases {
+    invariant @changes_only_names_of(old self, id) and @is_key_of((old @by_id)[id].key, id)
+    invariant every name: K {
+      @owners.get(name) == if aliases[..at].has(name) { some(id) } else { (old @owners).get(name) }
+    }
+
+    invariant every name: K {
+      @has_name(id, name) == ((old self).has_name(id, name) or aliases[..at].has(name))
+    }
+
+    @give_alias(id, alias)
+  }
+
+  for at, nickname in nicknames {
+    invariant @changes_only_names_of(old self, id) and @is_key_of((old @by_id)[id].key, id)
+    invariant every name: K {
+      @owners.get(name) == if aliases.has(name) { some(id) } else { (old @owners).get(name) }
+    }
+
+    invariant every name: K {
+      @has_name(id, name)
+        == ((old self).has_name(id, name) or aliases.has(name) or nicknames[..at].has(name))
+    }
+
+    @give_nickname(id, nickname)
+  }
 }

@@ -35,42 +35,117 @@ type Plan<K: Key + Copy + Owned> {
 }
 
 fn AliasMap.plan(self, rows: [Row<K, V>]) -> Plan<K> fails LoadRefusal<K> {
-  var joins = List<Id?>(), clashes = List<Clash<K>>()
+  claim succeeds == @can_load(rows)
+  claim if fails refusal { @are_clashes(rows, refusal.clashes) }
+  claim if succeeds { @is_plan(rows, result) }
+
+  (joins, bridges) = @match_rows(rows)
+  claimants = @claimants_in(rows)
+  contests = @contests(rows, joins, claimants)
+  if not bridges.is_empty() or not contests.is_empty() {
+    fail LoadRefusal { clashes: bridges + contests }
+  }
+
+  proof @no_clash_can_be_placed(rows, joins)
+  Plan { joins, claimants }
+}
+
+// Returns the entry that each row joins, if any, and a clash for each row that matches several.
+fn AliasMap.match_rows(self, rows: [Row<K, V>]) -> (List<Id?>, List<Clash<K>>) {
+  claim @are_joins(rows, result.0)
+  claim every clash in result.1 { @is_clash(rows, clash) }
+  claim every at, row in rows { not @bridges(row) or lists_row(result.1, at) }
+
+  var joins = List<Id?>(), bridges = List<Clash<K>>()
   for at, row in rows {
+    invariant joins.size == at
+    invariant every i in 0..at { @is_join(rows[i], joins[i]) }
+    invariant every clash in bridges { @is_clash(rows, clash) }
+    invariant every i in 0..at { not @bridges(rows[i]) or lists_row(bridges, i) }
+
     ids = @matches_of(row)
-    if ids.size > 1 { clashes.push(:bridges(at, @keys_of(ids))) }
+    if ids.size > 1 { bridges.push(:bridges(at, @keys_of(ids))) }
     joins.push(if ids is [id] { id } else { none })
   }
 
-  claimants = rows_by_name(rows.map(row => @unowned_names(row)))
-  for name, claiming in claimants {
-    if not go_together(claiming, joins) { clashes.push(:contested(name, claiming)) }
-  }
-
-  if not clashes.is_empty() { fail LoadRefusal { clashes } }
-  Plan { joins, claimants }
+  (joins, bridges)
 }
 
 // Returns the entries that own the row's key or one of its aliases, oldest first.
 fn AliasMap.matches_of(self, row: Row<K, V>) -> List<Id> {
+  claim is_ascending(result) and every id: Id { result.has(id) == @matches(row, id) }
+  claim (result.size > 1) == @bridges(row)
+
   oldest_first(row.exclusive_names().filter_map(name => @owners.get(name)))
 }
 
 // Sorts the ids, and drops any repeats.
 fn oldest_first(take ids: List<Id>) -> List<Id> {
+  claim is_ascending(result) and every id: Id { result.has(id) == (old ids).has(id) }
+
   ids.sort()
   ids.dedup()
   ids
 }
 
-// Returns those of the row's exclusive names that no entry owns.
+// Returns the rows that have each exclusive name that no entry owns.
+fn AliasMap.claimants_in(self, rows: [Row<K, V>]) -> Map<K, List<Int>> {
+  claim @indexes_claimants(rows, result)
+
+  names = rows.map(row => @unowned_names(row))
+  claimants = rows_by_name(names)
+  prove every at in 0..rows.size, name: K {
+    names[at].has(name) == (rows[at].owns(name) and not @owners.has(name))
+  }
+
+  prove every name, claiming in claimants { is_indexed(claimants, name, claiming[0]) }
+  claimants
+}
+
 fn AliasMap.unowned_names(self, row: Row<K, V>) -> List<K> {
+  claim every name: K {
+    result.has(name) == (row.owns(name) and not @owners.has(name))
+  }
+
   row.exclusive_names().into_filtered(name => not @owners.has(name))
+}
+
+fn AliasMap.contests(
+  self,
+  rows: [Row<K, V>],
+  joins: [Id?],
+  claimants: Map<K, List<Int>>,
+) -> List<Clash<K>> {
+  proved require @are_joins(rows, joins) and @indexes_claimants(rows, claimants)
+  claim every clash in result { @is_clash(rows, clash) }
+  claim every name: K { not @is_contested(name, rows) or lists_name(result, name) }
+
+  var contests = List<Clash<K>>()
+  for name, claiming in claimants {
+    invariant every clash in contests { @is_clash(rows, clash) }
+    invariant every other: K {
+      if @is_contested(other, rows) { _rest.has(other) or lists_name(contests, other) }
+    }
+
+    proof @contested_unless_together(name, rows, joins, claiming)
+    if not go_together(claiming, joins) { contests.push(:contested(name, claiming)) }
+  }
+
+  contests
 }
 
 // Whether these rows, which are all different, end up in one entry.
 fn go_together(rows: [Int], joins: [Id?]) -> Bool {
+  proved require is_ascending(rows) and every at in rows { 0 <= at < joins.size }
+  claim result == are_together(rows, joins)
+
   rows.size == 1 or rows.all(at => joins[at] is not none and joins[at] == joins[rows[0]])
 }
 
-fn AliasMap.keys_of(self, ids: [Id]) -> List<K> { ids.map(id => @at(id).key) }
+fn AliasMap.keys_of(self, ids: [Id]) -> List<K> {
+  proved require every id in ids { @by_id.has(id) }
+  claim result.size == ids.size
+  claim every at, id in ids { @is_key_of(result[at], id) and @owners.get(result[at]) == id }
+
+  ids.map(id => @at(id).key)
+}

@@ -5,7 +5,7 @@
 // the map's claims again for its own types, which is slow, and refuse it if that didn't succeed.
 must only panic explicitly
 
-import ./aliasmap { AliasMap, Refusal }
+import ./aliasmap { AliasMap, LoadRefusal, Refusal, Report, Row }
 
 pub data Overflow {}
 
@@ -98,4 +98,23 @@ pub fn set_value(edit map: AliasMap<Text, Int>, name: Text, value: Int) fails Re
   claim if fails { identical(map, old map) } else { map.changes_only_value(old map, name, value) }
 
   map.value(name) = value
+}
+
+// Nothing calls this, so it has `load` proved for any `fold`.
+pub fn load_by_any(
+  edit map: AliasMap<Int, Int>,
+  rows: List<Row<Int, Int>>,
+  fold: fn(edit Int, take Int),
+) -> Report<Int> fails LoadRefusal<Int> {
+  map.load(rows, fold)
+}
+
+// `load` can't claim this itself, since it depends on the function that it's given.
+pub fn load_by_subtracting(
+  edit map: AliasMap<Text, Int>,
+  rows: List<Row<Text, Int>>,
+) -> Report<Text> fails LoadRefusal<Text> {
+  claim never panics except [AliasMap.out_of_ids]
+
+  map.load(rows, subtract)
 }

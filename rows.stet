@@ -10,22 +10,56 @@ pub data Row<K: Key + Copy + Owned, V: Owned> {
   value: V,
 }
 
-fn Row.exclusive_names(self) -> List<K> { [@key] + @aliases }
+fn Row.exclusive_names(self) -> List<K> {
+  claim every name: K { result.has(name) == @owns(name) }
+
+  [@key] + @aliases
+}
 
 fn Row.names(self) -> List<K> { @exclusive_names() + @nicknames }
 
 // Given some names of each row, returns the rows that have each name, ascending. The names are in
 // the order that they first appear.
 fn rows_by_name<K: Key + Copy + Owned>(names_by_row: [List<K>]) -> Map<K, List<Int>> {
+  claim every _, rows in result { rows.size > 0 and is_ascending(rows) }
+  claim every name: K, at: Int {
+    is_indexed(result, name, at) == (0 <= at < names_by_row.size and names_by_row[at].has(name))
+  }
+
   var index = Map<K, List<Int>>()
   for at, names in names_by_row {
-    for name in names {
-      edit rows = index.get_or_insert(name, [])
-      if rows.last() != at { rows.push(at) }
+    invariant every _, rows in index { rows.size > 0 and is_ascending(rows) }
+    invariant every name: K, row: Int {
+      is_indexed(index, name, row) == (0 <= row < at and names_by_row[row].has(name))
+    }
+
+    for done, name in names {
+      invariant every _, rows in index { rows.size > 0 and is_ascending(rows) }
+      invariant every other: K, row: Int {
+        is_indexed(index, other, row)
+          == ((0 <= row < at and names_by_row[row].has(other))
+            or (row == at and names[..done].has(other)))
+      }
+
+      index_name(edit index, name, at)
     }
   }
 
   index
+}
+
+fn index_name<K: Key + Copy + Owned>(edit index: Map<K, List<Int>>, name: K, at: Int) {
+  proved require every _, rows in index { rows.size > 0 and is_ascending(rows) }
+  proved require every row: Int { row <= at or not is_indexed(index, name, row) }
+  claim every _, rows in index { rows.size > 0 and is_ascending(rows) }
+  claim every other: K, row: Int {
+    is_indexed(index, other, row)
+      == (is_indexed(old index, other, row) or (other == name and row == at))
+  }
+
+  edit rows = index.get_or_insert(name, [])
+  prove if rows.size > 0 { is_indexed(old index, name, rows[rows.size - 1]) }
+  if rows.last() != at { rows.push(at) }
 }
 
 // Uses up the map, and returns a row for each entry, oldest first. Hidden nicknames are included.

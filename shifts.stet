@@ -7,6 +7,8 @@ part of aliasmap
 pub data Shift<K: Key + Copy + Owned> { name: K, before: List<K>, after: List<K> }
 
 fn AliasMap.shifts(self, rows: [Row<K, V>], plan: Plan<K>) -> List<Shift<K>> {
+  proved require @is_plan(rows, plan)
+
   at_risk = rows_by_name(rows.map(row => row.names().into_filtered(name => @can_shift(name))))
   at_risk.filter_map((name, naming) => {
     if plan.claimants.get(name) is some(claiming) {
@@ -37,8 +39,15 @@ fn AliasMap.shift_to_sharers(
   rows: [Row<K, V>],
   joins: [Id?],
 ) -> Shift<K>? {
+  proved require joins.size == rows.size and every at in naming { 0 <= at < rows.size }
+  proved require every at in 0..joins.size, id: Id {
+    if joins[at] == id { @by_id.has(id) }
+  }
+
   var gainers = List<Id>(), added_keys = List<K>()
   for at in naming {
+    invariant every id in gainers { @by_id.has(id) }
+
     match joins[at] {
       some(id) => if not @at(id).nicknames.has(name) { gainers.push(id) }
       none => added_keys.push(rows[at].key)

@@ -30,7 +30,7 @@ END
 cat > src/main.stet <<'END'
 must only panic explicitly
 
-import local/aliasmap { AliasMap, Part }
+import local/aliasmap { AliasMap, Part, Row }
 
 import ./stock { Name, Stock, describe }
 
@@ -67,6 +67,17 @@ fn main() {
   _ = pantry.remove(:word("s")) catch :only_nickname(_, _) { Console.print("only a nickname") }
   Console.print("{pantry.remove(:word("halite")).value.grams} g removed")
   Console.print("{pantry.size()} left: {pantry.entries().map(entry => entry.value.grams)}")
+
+  var shop = AliasMap<Name, Stock>.new()
+  shop.load([
+    Row { key: :code(9), aliases: [:code(7)], value: Stock { grams: 50 } },
+    Row { key: :word("sugar"), nicknames: [:word("s")], value: Stock { grams: 60 } },
+  ], keep_heavier)
+  rows = shop.into_rows()
+  previewed = pantry.preview(rows)
+  Console.print("as previewed: {pantry.load(rows, keep_heavier) == previewed}")
+  Console.print(describe(pantry, :code(8)))
+  Console.print(describe(pantry, :word("s")))
 }
 END
 
@@ -79,4 +90,7 @@ diff - "$scratch/printed" <<'END'
 only a nickname
 8 g removed
 1 left: [4]
+as previewed: true
+50 g by its key
+60 g by its nickname
 END
