@@ -25,7 +25,7 @@ pub fn AliasMap.load(
   }
 
   claim if succeeds { before.are_outcomes(old rows, result.outcomes) }
-  claim before.next_id <= @next_id <= before.next_id + (old rows).size
+  claim @wastes_no_id(before)
 
   // Every exclusive name leads where it did, and all of a row's lead to one entry.
   claim @keeps_entries_of(before)
@@ -91,7 +91,7 @@ fn AliasMap.place_rows(
   proved require @can_place(rows, joins)
   spec before = old self
   spec given = old rows
-  claim before.next_id <= @next_id <= before.next_id + given.size
+  claim @wastes_no_id(before)
   claim @keeps_entries_of(before) and @has_names_of(before, given)
   claim every at, row in given {
     if joins[at] is some(id) { @is_home_of(row, id) } else { @has_added(before, row) }
@@ -106,7 +106,7 @@ fn AliasMap.place_rows(
   // The entry that each row went to.
   spec var homes: [Id] = []
   for at, row in take rows {
-    invariant homes.size == at and before.next_id <= @next_id <= before.next_id + at
+    invariant homes.size == at and @wastes_no_id(before)
     invariant @keeps_entries_of(before)
     invariant every i in 0..at { @by_id.has(homes[i]) and @is_home_of(given[i], homes[i]) }
     invariant every i in 0..at, name: K {

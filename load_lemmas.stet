@@ -33,3 +33,69 @@ proof fn AliasMap.no_clash_can_be_placed(self, rows: [Row<K, V>], joins: [Id?]) 
     if rows[at].owns(name) and @owners.has(name) { @matches(rows[at], @owners[name]) }
   }
 }
+
+// A map's rows have no clash in an empty map, and are all added to it.
+internal proof fn AliasMap.rows_can_be_loaded(self, rows: [Row<K, V>], empty: AliasMap<K, V>) {
+  require @has_rows(rows), empty.is_blank()
+  claim empty.can_load(rows) and every row in rows { empty.is_new(row) }
+
+  prove every name: K { not empty.owners.has(name) }
+  prove every row in rows, name: K {
+    if row.owns(name) { @owners.get(name) == @owners.get(row.key) }
+  }
+}
+
+// A map that's built from another's rows has those rows too.
+internal proof fn AliasMap.rows_are_kept(
+  self,
+  rows: [Row<K, V>],
+  empty: AliasMap<K, V>,
+  built: AliasMap<K, V>,
+) {
+  require @has_rows(rows), empty.is_blank(), built.has_names_of(empty, rows)
+  require every row in rows { built.has_added(empty, row) }
+  require every i in 0..rows.size, j in 0..i { built.is_older(rows[j].key, rows[i].key) }
+  claim built.has_rows(rows)
+
+  prove every name: K { not empty.owners.has(name) }
+  prove every i in 0..rows.size, j in 0..rows.size {
+    if built.owners[rows[i].key] == built.owners[rows[j].key] { i == j }
+  }
+
+  prove every row in rows, name: K {
+    (built.owners.get(name) == built.owners[row.key]) == row.owns(name)
+  }
+
+  prove every row in rows, name: K { built.has_name(built.owners[row.key], name) == row.has(name) }
+  prove every row in rows, name: K {
+    not row.aliases.has(row.key) and not (row.owns(name) and row.nicknames.has(name))
+  }
+
+  prove every row in rows, name: K {
+    built.by_id[built.owners[row.key]].owns(name) == row.owns(name)
+  }
+
+  prove every row in rows { row.describes(built.by_id[built.owners[row.key]]) }
+  prove every id, held in built.by_id { built.owners.get(held.key) == id }
+}
+
+internal proof fn AliasMap.same_rows_mirror(self, rows: [Row<K, V>], other: AliasMap<K, V>) {
+  require @has_rows(rows), other.has_rows(rows)
+  claim @is_mirrored_in(other)
+
+  @rows_list_owners(rows)
+  other.rows_list_owners(rows)
+  prove every name: K { @owners.has(name) == other.owners.has(name) }
+  prove every row in rows { @is_twin(@owners[row.key], other, other.owners[row.key]) }
+}
+
+proof fn AliasMap.rows_list_owners(self, rows: [Row<K, V>]) {
+  require @has_rows(rows)
+  claim every name: K {
+    @owners.has(name) == any row in rows { row.owns(name) }
+  }
+
+  claim every row in rows, name: K {
+    if row.owns(name) { @owners.get(name) == @owners.get(row.key) }
+  }
+}

@@ -13,6 +13,7 @@ spec fn AliasMap.matches(self, row: Row<K, V>, id: Id) -> Bool {
 
 // Whether the row matches this entry and no other.
 spec fn AliasMap.joins(self, row: Row<K, V>, id: Id) -> Bool {
+  opaque
   @matches(row, id) and not @bridges(row)
 }
 
@@ -168,6 +169,11 @@ spec fn AliasMap.has_names_of(self, before: AliasMap<K, V>, rows: [Row<K, V>]) -
     }
 }
 
+// Whether each id that has been used up since then is an entry's.
+spec fn AliasMap.wastes_no_id(self, before: AliasMap<K, V>) -> Bool {
+  before.next_id <= @next_id and every id in before.next_id..@next_id { @by_id.has(id) }
+}
+
 // Whether the row became a new entry, with its key and its value.
 spec fn AliasMap.has_added(self, before: AliasMap<K, V>, row: Row<K, V>) -> Bool {
   @owners.get(row.key) is some(id)
@@ -194,4 +200,61 @@ spec fn are_together(rows: [Int], joins: [Id?]) -> Bool {
   every i in 0..joins.size, j in 0..joins.size {
     if i != j and rows.has(i) and rows.has(j) { joins[i] is not none and joins[i] == joins[j] }
   }
+}
+
+// Whether the row has just the entry's names, in the same roles, and its value.
+spec fn Row.describes(self, held: Entry<K, V>) -> Bool {
+  @key == held.key and identical(@value, held.value) and every name: K {
+    @aliases.has(name) == held.aliases.has(name)
+      and @nicknames.has(name) == held.nicknames.has(name)
+  }
+}
+
+// Whether there's one row for each entry, oldest first.
+spec fn AliasMap.has_rows(self, rows: [Row<K, V>]) -> Bool {
+  (every row in rows {
+    @owners.get(row.key) is some(id) and @by_id.has(id) and row.describes(@by_id[id])
+  })
+    and (every id, _ in @by_id {
+      any row in rows { @is_home_of(row, id) }
+    })
+    and every i in 0..rows.size, j in 0..i { @is_older(rows[j].key, rows[i].key) }
+}
+
+// Whether the other map has each of this one's entries, with the same names, roles and value, and
+// in the same order of age. Each name then reaches that entry there just if it does here.
+internal spec fn AliasMap.is_mirrored_in(self, other: AliasMap<K, V>) -> Bool {
+  (every id, held in @by_id {
+    other.owners.get(held.key) is some(twin) and @is_twin(id, other, twin)
+  })
+    and every a: K, b: K {
+      if @is_older(a, b) { other.is_older(a, b) }
+    }
+}
+
+spec fn AliasMap.is_twin(self, id: Id, other: AliasMap<K, V>, twin: Id) -> Bool {
+  @by_id.has(id)
+    and other.by_id.has(twin)
+    and identical(@by_id[id].value, other.by_id[twin].value)
+    and every name: K {
+      @role(id, name) == other.role(twin, name) and @reaches(name, id) == other.reaches(name, twin)
+    }
+}
+
+spec fn AliasMap.is_blank(self) -> Bool {
+  every id: Id { not @by_id.has(id) }
+}
+
+// Whether `other` is rows of the table in any order, with none used twice. `order` has their
+// numbers.
+internal spec fn is_drawn_from<K: Key + Copy + Owned, V: Owned>(
+  other: [Row<K, V>],
+  rows: [Row<K, V>],
+  order: [Int],
+) -> Bool {
+  order.size == other.size
+    and (every at in 0..other.size {
+      0 <= order[at] < rows.size and identical(other[at], rows[order[at]])
+    })
+    and every i in 0..order.size, j in 0..i { order[i] != order[j] }
 }

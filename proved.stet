@@ -109,12 +109,57 @@ pub fn load_by_any(
   map.load(rows, fold)
 }
 
-// `load` can't claim this itself, since it depends on the function that it's given.
+// `load` can't claim these itself, since they're about the function that it's given.
 pub fn load_by_subtracting(
   edit map: AliasMap<Text, Int>,
   rows: List<Row<Text, Int>>,
 ) -> Report<Text> fails LoadRefusal<Text> {
   claim never panics except [AliasMap.out_of_ids]
+  claim if fails { subtract never called }
 
   map.load(rows, subtract)
+}
+
+// If a table loads, so do its rows in any other order. That goes both ways, so the order never
+// decides whether a load is refused.
+pub proof fn order_never_decides(
+  map: AliasMap<Int, Int>,
+  rows: List<Row<Int, Int>>,
+  shuffled: List<Row<Int, Int>>,
+  order: List<Int>,
+) {
+  require aliasmap.is_drawn_from(shuffled, rows, order)
+  claim if map.can_load(rows) { map.can_load(shuffled) }
+}
+
+// A preview gives just the report or the refusal that the load does.
+pub fn preview_agrees(
+  edit map: AliasMap<Int, Int>,
+  rows: List<Row<Int, Int>>,
+  fold: fn(edit Int, take Int),
+) -> Bool {
+  claim result
+
+  var previewed: Report<Int>? = none, loaded: Report<Int>? = none
+  var preview_refusal: LoadRefusal<Int>? = none, load_refusal: LoadRefusal<Int>? = none
+  { previewed = map.preview(rows) } catch refusal { preview_refusal = refusal }
+  { loaded = map.load(rows, fold) } catch refusal { load_refusal = refusal }
+  previewed == loaded and preview_refusal == load_refusal
+}
+
+// A map's rows always load into an empty map, which then has the same entries in the same order.
+pub fn rows_rebuild(map: AliasMap<Int, Int>, fold: fn(edit Int, take Int)) -> ProofOnly<Bool>
+    fails LoadRefusal<Int> {
+  claim succeeds and result
+
+  rows = (copy map).into_rows()
+  var rebuilt = AliasMap<Int, Int>.new()
+  spec empty = rebuilt
+  spec given = rows
+  proof map.rows_can_be_loaded(given, empty)
+  rebuilt.load(rows, fold)
+  proof map.rows_are_kept(given, empty, rebuilt)
+  proof map.same_rows_mirror(given, rebuilt)
+  proof rebuilt.same_rows_mirror(given, map)
+  proof_only(map.is_mirrored_in(rebuilt) and rebuilt.is_mirrored_in(map))
 }

@@ -64,15 +64,46 @@ fn index_name<K: Key + Copy + Owned>(edit index: Map<K, List<Int>>, name: K, at:
 
 // Uses up the map, and returns a row for each entry, oldest first. Hidden nicknames are included.
 pub fn AliasMap.into_rows(take self) -> List<Row<K, V>> {
+  claim never panics
+  claim (old self).has_rows(result)
+
+  spec held_by_id = @by_id
   var pairs = (take @by_id).into_list()
+  prove every pair in pairs {
+    held_by_id.has(pair.0) and identical(held_by_id[pair.0], pair.1)
+  }
+
+  prove every id, _ in held_by_id {
+    any pair in pairs { pair.0 == id }
+  }
+
+  prove every i in 0..pairs.size, j in 0..i { pairs[j].0 != pairs[i].0 }
   pairs.sort_by_int(pair => pair.0)
+  prove every pair in pairs {
+    held_by_id.has(pair.0) and identical(held_by_id[pair.0], pair.1)
+  }
+
+  prove every id, _ in held_by_id {
+    any pair in pairs { pair.0 == id }
+  }
+
+  prove every i in 0..pairs.size, j in 0..i { pairs[j].0 < pairs[i].0 }
+  prove every pair in pairs { (old @owners).get(pair.1.key) == pair.0 }
 
   var rows = List<Row<K, V>>()
-  for (_, held) in take pairs { rows.push(into_row(held)) }
+  spec by_age = pairs
+  for at, (_, held) in take pairs {
+    invariant rows.size == at and every i in 0..at { rows[i].describes(by_age[i].1) }
+
+    rows.push(into_row(held))
+  }
+
   rows
 }
 
 fn into_row<K: Key + Copy + Owned, V: Owned>(take held: Entry<K, V>) -> Row<K, V> {
+  claim result.describes(old held)
+
   Row {
     key: held.key,
     aliases: held.aliases.keys(),
