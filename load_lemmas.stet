@@ -13,10 +13,8 @@ proof fn AliasMap.contested_unless_together(
   claim @is_contested(name, rows) == not are_together(claiming, joins)
 
   prove every i in 0..rows.size, j in 0..rows.size {
-    @join_alike(rows[i], rows[j]) == (joins[i] is some(id) and joins[j] == id)
+    @join_alike(rows[i], rows[j]) == (joins[i] is not none and joins[i] == joins[j])
   }
-
-  prove every at in 0..rows.size { claiming.has(at) == rows[at].owns(name) }
 }
 
 proof fn AliasMap.no_clash_can_be_placed(self, rows: [Row<K, V>], joins: [Id?]) {
@@ -40,9 +38,6 @@ internal proof fn AliasMap.rows_can_be_loaded(self, rows: [Row<K, V>], empty: Al
   claim empty.can_load(rows) and every row in rows { empty.is_new(row) }
 
   prove every name: K { not empty.owners.has(name) }
-  prove every row in rows, name: K {
-    if row.owns(name) { @owners.get(name) == @owners.get(row.key) }
-  }
 }
 
 // A map that's built from another's rows has those rows too.

@@ -22,6 +22,7 @@ spec fn AliasMap.bridges(self, row: Row<K, V>) -> Bool {
 }
 
 spec fn AliasMap.join_alike(self, row: Row<K, V>, other: Row<K, V>) -> Bool {
+  opaque
   any id: Id { @joins(row, id) and @joins(other, id) }
 }
 

@@ -159,7 +159,12 @@ pub fn rows_rebuild(map: AliasMap<Int, Int>, fold: fn(edit Int, take Int)) -> Pr
   proof map.rows_can_be_loaded(given, empty)
   rebuilt.load(rows, fold)
   proof map.rows_are_kept(given, empty, rebuilt)
-  proof map.same_rows_mirror(given, rebuilt)
-  proof rebuilt.same_rows_mirror(given, map)
+
+  // The two maps have the same rows, so each mirrors the other.
+  proof {
+    map.same_rows_mirror(given, rebuilt)
+    rebuilt.same_rows_mirror(given, map)
+  }
+
   proof_only(map.is_mirrored_in(rebuilt) and rebuilt.is_mirrored_in(map))
 }
