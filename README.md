@@ -4,7 +4,7 @@ A Stet package for things that go by several names, such as units, commands and 
 Add it to your project with `stet add PATH/TO/THIS/FOLDER local/aliasmap`, and then:
 
 ```stet
-import local/aliasmap { AliasMap, Part }
+import local/aliasmap { AliasMap, Part, Row }
 
 fn main() {
   var units = AliasMap<Text, Int>.new()  // Each value is a length in millimeters.
@@ -28,13 +28,20 @@ fn main() {
     Part { key: "mile", names: ["m"], value: 1_609_344 },
     Part { key: "nautical mile", value: 1_852_000 },
   ])
+
+  // A load takes the whole table, or else fails with every clash and changes nothing.
+  report = units.load([
+    Row { key: "metre", aliases: ["mtr"], value: 1000 },
+    Row { key: "millimeter", aliases: ["mm"], nicknames: ["m"], value: 1 },
+  ], (_kept, _loaded) => {})
+  for shift in report.shifts { Console.print("{shift.name} now means {shift.after.join(" or ")}") }
 }
 ```
 
-That prints `meter is 1000 mm, by its alias`, `meter or mile` and `no such unit`. demo/main.stet is a longer program to start from.
+That prints `meter is 1000 mm, by its alias`, `meter or mile`, `no such unit` and `m now means meter or mile or millimeter`. demo/main.stet is a longer program to start from.
 
 ## The calls
-A name can be any type that a Map's key can, as long as it owns its data, so use Text and not Str. Each call that picks an entry accepts any name that reaches just one, and otherwise fails with `:unknown` or `:ambiguous`. Only `remove` asks for an exclusive name. The failures are the cases of `Refusal`, and a call that fails changes nothing in the map. A refused `insert` or `split` drops the values that it was given, which matters if they can't be copied.
+A name can be any type that a Map's key can, as long as it owns its data, so use Text and not Str. Each call that picks an entry accepts any name that reaches just one, and otherwise fails with `:unknown` or `:ambiguous`. Only `remove` asks for an exclusive name. The failures are the cases of `Refusal`, or for a table a `LoadRefusal`, and a call that fails changes nothing in the map. A refused `insert`, `split` or `load` drops the values that it was given, which matters if they can't be copied.
 
 | Call | What it does |
 |-|-|
@@ -50,10 +57,26 @@ A name can be any type that a Map's key can, as long as it owns its data, so use
 | `merge(kept, absorbed, combine)` | Gives the first entry all the second's names, and the value that `combine` makes of the two. `combine` may fail. |
 | `merge_in_place(kept, absorbed, fold)` | Merges in the same way, but `fold` edits the first value and takes the second for its own. `fold` can't fail. |
 | `split(name, parts)` | Replaces the entry by the parts, and returns the old one. Each exclusive name has to go to exactly one part, and each nickname to at least one. A part's key is one of those exclusive names, or a name that the entry doesn't have, which fails with `:taken` if another entry owns it. No two parts have the same key, and a part has no other new name. |
+| `load(rows, fold)` | Adds each row or joins it to an entry, and returns a `Report`. If there's any clash, it loads nothing. |
+| `preview(rows)` | Gives the report or the failure that `load` would. It only borrows the rows, and changes nothing. |
+| `into_rows()` | Uses up the map, and gives a row for each entry, oldest first, with its hidden nicknames too. So `a.load(b.into_rows(), fold)` joins two maps. |
 
 Most calls take a few hash lookups. `remove`, `split` and both merges also visit each name of the entry that goes away, so keep the larger entry when you merge many. An ambiguous nickname costs a sort of its candidates.
 
 `combine` only borrows the two values, and has to make a new one. So even `(kept, _) => kept` copies the kept value, and doesn't compile if that can't be copied. Merging many lists into one takes quadratic time: about 30 s for 50,000 lists of one Text. Unless your function may fail, use `merge_in_place`, which copies neither value. `map.merge_in_place(a, b, (kept, absorbed) => kept.append(absorbed))` gathers those lists in well under a second.
+
+## Loading a table
+A `Row` has a `key`, a `value`, and lists of `aliases` and `nicknames`, which may be left out. Rows are numbered from 0. A row *matches* each entry that, before the load, owned its key or one of its aliases. Nicknames never match.
+
+A row that matches no entry is added, and new entries are the youngest, in table order. A row that matches one joins it. That entry keeps its key and age, and gains the row's names as in a merge. `fold` takes in the row's value as in `merge_in_place`, once for each joining row, in table order.
+
+A `LoadRefusal` has every clash in its `clashes`, and its message has a line for each.
+- `:bridges(row, keys)` is a row that matches several entries, with their preferred keys, oldest first. These come first, by row.
+- `:contested(name, rows)` is a name that no entry owns, and that's the key or an alias of several rows which don't all join one entry. These follow, in the order that they first appear as a key or an alias.
+
+A `Report` has `outcomes`, with `:added` or `:joined(key)` for each row, and `shifts`. A `Shift` is a `name` that reached at least one entry, and now reaches a different set of them. Its `before` and `after` are their preferred keys, oldest first. Shifts come in the order that their names first appear in the table.
+
+`load`, `preview` and `into_rows` copy no value. As with any call that takes its argument, Stet does copy the rows or the map for you if you use them again afterward. The time that a load takes depends on the size of the table and of the shifts that it lists, and not on the map's.
 
 ## What's proved
 - No exclusive name belongs to two entries, and looking one up always gives its owner.
@@ -63,19 +86,26 @@ Most calls take a few hash lookups. `remove`, `split` and both merges also visit
 - A merge in place of two different entries always succeeds, and stores what `fold` made of the two values. It gives the refusal that `merge` would, or else leaves every name with the same role and leading to the same entries.
 - A split succeeds exactly when its name picks one entry and the deal follows the rule above. Each name that reached the entry then reaches just the parts that it was dealt to, out of the new ones. Each part has the key that it asked for, and every other entry keeps its exclusive names.
 - `remove` succeeds exactly when an entry owns the name, and removes that entry and no other.
-- No name dangles: a lookup gives only entries that are in the map. A removed entry's exclusive names are free again.
+- A load succeeds exactly when its table has no clash, and the order of the rows never decides that. A refusal lists all the clashes and nothing else, each with the right keys or rows, in order.
+- After a load, every entry keeps its key, its age and its exclusive names, and all of a row's exclusive names lead to one entry. That's the entry that the row matched, or else a new one with the row's key and value, younger than all before it. Each entry has just its old names and those of its rows, in the strongest role. The report says truly which rows were added, and what the others joined.
+- `preview` gives the same report or failure as `load`.
+- `into_rows` gives each entry's names and value, once and oldest first. Those rows always load into an empty map, which then has the same entries in the same order of age, and each name reaches the same ones.
+ a lookup gives only entries that are in the map. A removed entry's exclusive names are free again.
 - `insert`, and each call below it in the table, changes nothing if it fails, and otherwise alters no entry but those that it's about.
 - `entries` lists every entry once, and `size` counts them. `value` gives the value of the entry that the name picks, and assigning to it changes nothing else.
 - A refusal gives a true reason, with the right names. `:unknown` means that the name reaches nothing, `:ambiguous` lists the keys of all its candidates, oldest first, `:taken` names the owner, and `:only_nickname` names the one entry that the nickname reaches. A bad deal is refused for a fault that it really has.
-- A merge calls `combine` once, or not at all if it's refused, and passes on its failure. A merge in place calls `fold` once, or not at all if it's refused.
-- No call in the table panics, except that `insert` and `split` do once 2^63 entries have been made.
+- A merge calls `combine` once, or not at all if it's refused, and passes on its failure. A merge in place calls `fold` once, or not at all if it's refused. A refused load doesn't call it.
+- No call in the table panics, except that `insert`, `split` and `load` do once 2^63 entries have been made.
 
 ### Where the proofs stop
 - They're checked for Int values, with Int names. Most are checked for the demo's Text names too. Other types are only tested.
 - The rules about `value` are proved in proved.stet, for Text names alone. So are the rules that `merge` never panics and about its calls of `combine`, for one function that can fail but can't panic. If your `combine` panics, so does the merge.
 - That `merge_in_place` never panics, how often it calls `fold` and what value it stores are proved there too, for Text names and one `fold` that can't panic. If yours does, so does the merge. Its names and refusals are proved for any `fold`, and their agreement with `merge` for Int names alone.
+- What a load does to names, its agreement with `preview`, the rule about the order of rows, `into_rows` and rebuilding a map are proved for Int names and any `fold`. That a load never panics, and doesn't call `fold` if it's refused, are proved for Text names and one `fold` that can't panic. If yours does, the load stops partway.
 - Your own `must not panic` accepts `lookup`, but not `value` or a call that changes the map, since their code has a `panic` in it. `must only panic explicitly` accepts every call.
 - They assume that memory doesn't run out, and don't say how long a call takes.
 
 ## What's only tested
-The wording of each refusal's message, and that the calls stay quick with 50,000 entries or names, if the values are Ints, or lists that are merged in place. That `merge_in_place` copies neither value isn't a claim: it's tested with values that the compiler refuses to copy. The tests also compare the package with a plain list of entries, on random runs of every operation and on every two-way split of two sample entries, with old keys and new. The scripts in test/ add the package to new projects, and release and run them. One is the example above. The other makes every call, with its own name type, values that can't be copied and both `must` lines.
+Of a load: which shifts it reports and their order, that its clashes come once each and in the order above, and that `fold` is called once for each joining row, in table order, with its result stored. These are compared with a plain model, on random tables and on every table of two short rows for a sample map. That the three table calls copy no value is tested with values that can't be copied. test/large_tables.sh loads 400,000 rows in large tables and 10,000 one at a time, in under three seconds.
+
+The wording of each refusal's message, and that the calls stay quick with 50,000 entries or names, if the values are Ints, or lists that are merged in place. That `merge_in_place` copies neither value isn't a claim: it's tested with values that the compiler refuses to copy. The tests also compare the package with a plain list of entries, on random runs of every operation and on every two-way split of two sample entries, with old keys and new. The scripts in test/ add the package to new projects, and release and run them. One is the example above. Another makes every call, with its own name type, values that can't be copied and both `must` lines.

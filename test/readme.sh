@@ -16,4 +16,5 @@ diff - "$scratch/printed" <<'END'
 meter is 1000 mm, by its alias
 meter or mile
 no such unit
+m now means meter or mile or millimeter
 END
