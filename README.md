@@ -70,7 +70,7 @@ A `Row` has a `key`, a `value`, and lists of `aliases` and `nicknames`, which ma
 
 A row that matches no entry is added, and new entries are the youngest, in table order. A row that matches one joins it. That entry keeps its key and age, and gains the row's names as in a merge. `fold` takes in the row's value as in `merge_in_place`, once for each joining row, in table order.
 
-A `LoadRefusal` has every clash in its `clashes`, and its message has a line for each.
+A `LoadRefusal` has every clash in its `clashes`, and its message has a line for each. Print it with `Console.print("{refusal}")`, since a log, or a `main` that fails with it, escapes the line breaks.
 - `:bridges(row, keys)` is a row that matches several entries, with their preferred keys, oldest first. These come first, by row.
 - `:contested(name, rows)` is a name that no entry owns, and that's the key or an alias of several rows which don't all join one entry. These follow, in the order that they first appear as a key or an alias.
 
@@ -86,7 +86,7 @@ A `Report` has `outcomes`, with `:added` or `:joined(key)` for each row, and `sh
 - A merge in place of two different entries always succeeds, and stores what `fold` made of the two values. It gives the refusal that `merge` would, or else leaves every name with the same role and leading to the same entries.
 - A split succeeds exactly when its name picks one entry and the deal follows the rule above. Each name that reached the entry then reaches just the parts that it was dealt to, out of the new ones. Each part has the key that it asked for, and every other entry keeps its exclusive names.
 - `remove` succeeds exactly when an entry owns the name, and removes that entry and no other.
-- A load succeeds exactly when its table has no clash, and the order of the rows never decides that. A refusal lists all the clashes and nothing else, each with the right keys or rows, in order.
+- A load succeeds exactly when its table has no clash, and the order of the rows never decides that. A refusal lists all the clashes and nothing else. Each has just the right keys, oldest first, or rows, ascending.
 - After a load, every entry keeps its key, its age and its exclusive names, and all of a row's exclusive names lead to one entry. That's the entry that the row matched, or else a new one with the row's key and value, younger than all before it. Each entry has just its old names and those of its rows, in the strongest role. The report says truly which rows were added, and what the others joined.
 - `preview` gives the same report or failure as `load`.
 - `into_rows` gives each entry's names and value, once and oldest first. Those rows always load into an empty map, which then has the same entries in the same order of age, and each name reaches the same ones.
