@@ -74,9 +74,9 @@ spec fn are_claimants<K: Key + Copy + Owned, V: Owned>(
   rows: [Row<K, V>],
   claiming: [Int],
 ) -> Bool {
-  is_ascending(claiming) and every at: Int {
-    claiming.has(at) == (0 <= at < rows.size and rows[at].owns(name))
-  }
+  is_ascending(claiming)
+    and (every at in claiming { 0 <= at < rows.size })
+    and every at in 0..rows.size { claiming.has(at) == rows[at].owns(name) }
 }
 
 spec fn is_ascending(numbers: [Int]) -> Bool {
