@@ -8,7 +8,7 @@ None.
 2. An exclusive name always beats a nickname, and a nickname that several entries share gives all of them, never a guess.
 3. Every entry has exactly one preferred key.
 4. After a merge, every name that reached either entry reaches the combined one. A merge in place leaves every name leading just where `merge` would.
-5. A split loses no name: each one goes to the parts that it was dealt to. It never takes another entry's exclusive name.
+5. A split loses no name: each one that reached the entry reaches every part that it was dealt to, and no other part. If that's several parts, the name is ambiguous straight afterward. A split never takes another entry's exclusive name.
 6. Removal leaves no name dangling, and removing by a name only ever removes the entry that owns that name.
 7. A refused change changes nothing, and no change touches an entry that it wasn't about.
 8. A load is all or nothing, and the order of its rows never decides which.
@@ -24,6 +24,9 @@ None.
 - `remove` refuses a nickname that reaches just one entry as `:only_nickname`. Every other call accepts one.
 - Merging an entry with itself is refused. A refused merge doesn't call `combine` or `fold`, and any other calls it once.
 - `merge_in_place` copies neither value, and its `fold` can't fail. Its names, ages and refusals are those of `merge`.
+- An exclusive name that's dealt to several parts becomes an ordinary nickname of each. One that's dealt to just one part stays exclusive. The entry that a split returns has its names in their old roles.
+- A part's key can't be shared, since a key is exclusive (rules 1 and 3). So one of the entry's exclusive names that's a part's key, and is dealt to another part too, is `:dealt_twice`.
+- A nickname that another entry's exclusive name hides stays hidden, however many parts it's dealt to. A lookup gives its owner (rule 2), and none of the parts.
 - A part's key may be a name that the entry doesn't have. It's `:taken` if another entry owns it, and `:dealt_twice` if it's the key of two parts. Listing it among the names of a different part is `:not_its_name`.
 - One of the entry's own nicknames can't be a part's key. That's `:not_exclusive`, even if another entry owns the name.
 - For the order of candidates, a merged entry is as old as the one that was kept, and a split's parts are new, in the order given.
