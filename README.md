@@ -90,7 +90,7 @@ A `Report` has `outcomes`, with `:added` or `:joined(key)` for each row, and `sh
 - After a load, every entry keeps its key, its age and its exclusive names, and all of a row's exclusive names lead to one entry. That's the entry that the row matched, or else a new one with the row's key and value, younger than all before it. Each entry has just its old names and those of its rows, in the strongest role. The report says truly which rows were added, and what the others joined.
 - `preview` gives the same report or failure as `load`.
 - `into_rows` gives each entry's names and value, once and oldest first. Those rows always load into an empty map, which then has the same entries in the same order of age, and each name reaches the same ones.
- a lookup gives only entries that are in the map. A removed entry's exclusive names are free again.
+- No name dangles: a lookup gives only entries that are in the map. A removed entry's exclusive names are free again.
 - `insert`, and each call below it in the table, changes nothing if it fails, and otherwise alters no entry but those that it's about.
 - `entries` lists every entry once, and `size` counts them. `value` gives the value of the entry that the name picks, and assigning to it changes nothing else.
 - A refusal gives a true reason, with the right names. `:unknown` means that the name reaches nothing, `:ambiguous` lists the keys of all its candidates, oldest first, `:taken` names the owner, and `:only_nickname` names the one entry that the nickname reaches. A bad deal is refused for a fault that it really has.
