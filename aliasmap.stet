@@ -59,7 +59,7 @@ pub type Refusal<K: Key + Copy + Owned> =
   | same_entry(K)
   // A split left this name out.
   | not_dealt(K)
-  // A split dealt this exclusive name, or gave this new key, to two parts.
+  // A split made this name one part's key, and dealt it to another part too.
   | dealt_twice(K)
   // A split gave this nickname as a part's key.
   | not_exclusive(K)

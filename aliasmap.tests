@@ -310,7 +310,7 @@ test "a name that's listed twice in one part is dealt once" {
   expect map.lookup("meter") == nicknamed().lookup("meter")
 }
 
-test "a split that would lose, share or invent a name changes nothing" {
+test "a split that would lose or invent a name, or share a key, changes nothing" {
   var map = nicknamed()
   meter = part("meter", ["m"])
   expect map.split("meter", []) fails :not_dealt("meter")
@@ -382,6 +382,101 @@ test "a part's new key hides another entry's nickname" {
   expect map.lookup("chili") is :found(chili, _) and chili.nicknames.has("capsicum")
   map.remove("capsicum")
   expect map.describe("capsicum") == "chili by nickname"
+}
+
+fn tons() -> AliasMap<Text, Int> {
+  var map = AliasMap<Text, Int>.new()
+  map.insert("tonne", 1000)
+  map.insert("ton", 907)
+  for alias in ["tons", "tn"] { map.add_alias("ton", alias) }
+  for key in ["tonne", "ton"] { map.add_nickname(key, "t") }
+  map
+}
+
+fn short_and_long() -> List<Part<Text, Int>> {
+  [
+    Part { key: "short ton", names: ["ton", "tons", "tn", "t"], value: 907 },
+    Part { key: "long ton", names: ["ton", "tons", "t"], value: 1016 },
+  ]
+}
+
+test "an exclusive name that's dealt to several parts becomes a nickname of each" {
+  var map = tons()
+  whole = map.split("ton", short_and_long())
+  expect map.size() == 3 and map.value("short ton") == 907 and map.value("long ton") == 1016
+  expect map.describe(each("ton", "tons")) == "short ton or long ton"
+  expect map.describe("tn") == "short ton by alias"
+  expect map.describe("t") == "tonne or short ton or long ton"
+  expect map.lookup("long ton") is :found(long, :key)
+    and long.aliases.is_empty()
+    and long.nicknames.keys().sorted() == ["t", "ton", "tons"]
+  expect whole.key == "ton" and whole.aliases.keys().sorted() == ["tn", "tons"]
+  expect whole.nicknames.keys() == ["t"]
+}
+
+test "a name that a split shares no longer hides another entry's nickname" {
+  var map = tons()
+  map.add_nickname("tonne", "ton")
+  map.split("ton", short_and_long())
+  expect map.describe("ton") == "tonne or short ton or long ton"
+}
+
+test "a name that's dealt to one part stays exclusive, even if it's listed twice" {
+  var map = tons()
+  map.split("ton", [
+    Part { key: "ton", names: ["tn", "tn", "tons", "t"], value: 907 },
+    Part { key: "long ton", names: ["tons"], value: 1016 },
+    Part { key: "freight ton", value: 1133 },
+  ])
+  expect map.describe("ton") == "ton by key" and map.describe("tn") == "ton by alias"
+  expect map.describe("tons") == "ton or long ton"
+  expect map.lookup("freight ton") is :found(freight, :key)
+    and freight.aliases.is_empty()
+    and freight.nicknames.is_empty()
+}
+
+test "a name that a split shared is an ordinary nickname to a removal and an insert" {
+  var map = tons()
+  map.split("ton", short_and_long())
+  expect map.remove("ton") fails :ambiguous("ton", ["short ton", "long ton"])
+  map.remove("long ton")
+  expect map.describe("ton") == "short ton by nickname"
+  map.insert("ton", 1)
+  expect map.describe("ton") == "ton by key" and map.value("ton") == 1
+}
+
+test "a name that a split shared is an ordinary nickname to a load" {
+  var map = tons()
+  map.split("ton", short_and_long())
+  report = map.load([Row { key: "ton", value: 5 }], (_kept, _loaded) => {})
+  expect report.outcomes == [:added]
+  expect report.shifts == [Shift { name: "ton", before: ["short ton", "long ton"], after: ["ton"] }]
+}
+
+test "a deal that shares a name is still refused for its other faults" {
+  var map = tons()
+  without_tn = [part("short ton", ["ton", "tons", "t"]), part("long ton", ["ton", "tons"])]
+  expect map.split("ton", without_tn) fails :not_dealt("tn")
+  with_tonne = [part("short ton", ["ton", "tons", "tn", "t"]), part("tonne", ["ton"])]
+  expect map.split("ton", with_tonne) fails :taken("tonne", "tonne")
+  expect map == tons() and map.describe("ton") == "ton by key"
+}
+
+test "a part's key can't be shared, wherever that part comes" {
+  var map = tons(), parts = short_and_long()
+  key = each("ton", "tons", "tn")
+  parts.insert(each(0..=2), part(key))
+  expect map.split("ton", parts) fails :dealt_twice(key)
+  expect map == tons()
+}
+
+test "a hidden nickname that's dealt to several parts stays hidden" {
+  var map = tons()
+  map.add_alias("tonne", "t")
+  map.split("ton", short_and_long())
+  expect map.describe("t") == "tonne by alias"
+  map.remove("tonne")
+  expect map.describe("t") == "short ton or long ton"
 }
 
 fn message(refusal: Refusal<Text>) -> Text { "{refusal}" }

@@ -4,11 +4,12 @@ part of aliasmap
 
 // One of the entries that a split makes. `key` is an exclusive name of the entry that's split, or a
 // new name that no entry owns. `names` are that entry's names: an exclusive one becomes an alias,
-// and a nickname stays a nickname.
+// unless another part lists it too, and any other is a nickname.
 pub data Part<K: Key + Copy + Owned, V: Owned> { key: K, names: List<K> = [], value: V }
 
 // Replaces the entry that a name reaches by one entry for each part, and returns the old one. Each
-// of its exclusive names has to be dealt to exactly one part, and each nickname to at least one.
+// of its names has to be dealt to at least one part, and one that's dealt to several becomes a
+// nickname of each. A part's key has to stay exclusive, so it can't be dealt to another part.
 pub fn AliasMap.split(edit self, name: K, take parts: List<Part<K, V>>) -> ignorable Entry<K, V>
     fails Refusal<K> {
   claim never panics except [AliasMap.out_of_ids]
@@ -53,10 +54,10 @@ pub fn AliasMap.split(edit self, name: K, take parts: List<Part<K, V>>) -> ignor
   }
 
   id = @resolve(name)
-  @check_deal(@by_id[id], parts)
+  shared = @check_deal(@by_id[id], parts)
 
   whole = @take_out(id)
-  @add_parts(whole, parts)
+  @add_parts(whole, shared, parts)
   prove every other: K {
     if (old self).reaches(other, id) and not whole.owns(other) { not @owners.has(other) }
   }
@@ -64,11 +65,12 @@ pub fn AliasMap.split(edit self, name: K, take parts: List<Part<K, V>>) -> ignor
   whole
 }
 
-fn AliasMap.check_deal(self, whole: Entry<K, V>, parts: [Part<K, V>]) fails Refusal<K> {
+// Returns the entry's exclusive names that are dealt to several parts.
+fn AliasMap.check_deal(self, whole: Entry<K, V>, parts: [Part<K, V>]) -> Set<K> fails Refusal<K> {
   claim succeeds == @is_fair_deal(whole, parts)
   claim if fails refusal { @is_fault_of_deal(whole, parts, refusal) }
 
-  var dealt = Set<K>()
+  var dealt = Set<K>(), keys = Set<K>(), shared = Set<K>()
   for at, part in parts {
     invariant every name: K {
       dealt.has(name) == any i in 0..at { parts[i].has(name) }
@@ -77,7 +79,12 @@ fn AliasMap.check_deal(self, whole: Entry<K, V>, parts: [Part<K, V>]) fails Refu
     invariant every i in 0..at { @is_fair_part(whole, parts[i]) }
     invariant shares_no_exclusive_name(whole, parts[..at])
 
-    @check_part(whole, part, dealt)
+    @check_part(whole, part, dealt, keys)
+    for name in part.names {
+      if whole.owns(name) and dealt.has(name) { shared.add(name) }
+    }
+
+    keys.add(part.key)
     dealt.add(part.key)
     dealt.extend(part.names)
   }
@@ -90,10 +97,13 @@ fn AliasMap.check_deal(self, whole: Entry<K, V>, parts: [Part<K, V>]) fails Refu
   for nickname in whole.nicknames {
     if not dealt.has(nickname) { fail :not_dealt(nickname) }
   }
+
+  shared
 }
 
-// `dealt` has the names that went to earlier parts.
-fn AliasMap.check_part(self, whole: Entry<K, V>, part: Part<K, V>, dealt: Set<K>) fails Refusal<K> {
+// `dealt` has the names that went to earlier parts, and `keys` has those parts' keys.
+fn AliasMap.check_part(self, whole: Entry<K, V>, part: Part<K, V>, dealt: Set<K>, keys: Set<K>)
+    fails Refusal<K> {
   claim succeeds
     == (@is_fair_part(whole, part) and every name: K {
       if part.has(name) and dealt.has(name) { whole.nicknames.has(name) }
@@ -118,17 +128,17 @@ fn AliasMap.check_part(self, whole: Entry<K, V>, part: Part<K, V>, dealt: Set<K>
 
   if dealt.has(part.key) { fail :dealt_twice(part.key) }
   for name in part.names {
-    if name != part.key { check_name(whole, name, dealt) }
+    if name != part.key { check_name(whole, name, keys) }
   }
 }
 
-fn check_name<K: Key + Copy + Owned, V: Owned>(whole: Entry<K, V>, name: K, dealt: Set<K>)
+fn check_name<K: Key + Copy + Owned, V: Owned>(whole: Entry<K, V>, name: K, keys: Set<K>)
     fails Refusal<K> {
   if whole.role_of(name) is none { fail :not_its_name(name, whole.key) }
-  if whole.owns(name) and dealt.has(name) { fail :dealt_twice(name) }
+  if whole.owns(name) and keys.has(name) { fail :dealt_twice(name) }
 }
 
-fn AliasMap.add_parts(edit self, whole: Entry<K, V>, take parts: List<Part<K, V>>) {
+fn AliasMap.add_parts(edit self, whole: Entry<K, V>, shared: Set<K>, take parts: List<Part<K, V>>) {
   proved require every part in parts {
     not whole.nicknames.has(part.key) and not @owners.has(part.key)
   }
@@ -157,11 +167,11 @@ fn AliasMap.add_parts(edit self, whole: Entry<K, V>, take parts: List<Part<K, V>
       }
     }
 
-    @add_part(whole, part)
+    @add_part(whole, shared, part)
   }
 }
 
-fn AliasMap.add_part(edit self, whole: Entry<K, V>, take part: Part<K, V>) {
+fn AliasMap.add_part(edit self, whole: Entry<K, V>, shared: Set<K>, take part: Part<K, V>) {
   proved require every name: K { not (part.owns(name, whole) and @owners.has(name)) }
 
   claim @has_part(old @next_id, old part, whole)
@@ -181,6 +191,10 @@ fn AliasMap.add_part(edit self, whole: Entry<K, V>, take part: Part<K, V>) {
         == if other == key or names[..at].has(other) { before.role_of(other, whole) } else { none }
     }
 
-    if whole.owns(name) { @give_alias(id, name) } else { @give_nickname(id, name) }
+    if whole.owns(name) and not shared.has(name) {
+      @give_alias(id, name)
+    } else {
+      @give_nickname(id, name)
+    }
   }
 }

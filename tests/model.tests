@@ -102,15 +102,22 @@ fn Model.merge(edit self, kept: Int, absorbed: Int) {
   _ = @rows.remove(absorbed)
 }
 
+fn times_dealt(name: Name, parts: [Part<Name, Text>]) -> Int {
+  parts.count(part => part.key == name or part.names.has(name))
+}
+
 // Lists everything that's wrong with a deal of this row's names.
 fn Model.faults_of(self, whole: Row, parts: [Part<Name, Text>]) -> List<Refusal<Name>> {
   var faults = List<Refusal<Name>>()
   for name in Name.all {
-    times = parts.count(part => part.key == name or part.names.has(name))
+    times = times_dealt(name, parts)
     times_as_key = parts.count(part => part.key == name)
     if whole.names().has(name) {
       if times == 0 { faults.push(:not_dealt(name)) }
-      if times > 1 and whole.exclusive().has(name) { faults.push(:dealt_twice(name)) }
+      if times > 1 and times_as_key > 0 and whole.exclusive().has(name) {
+        faults.push(:dealt_twice(name))
+      }
+
       if times_as_key > 0 and whole.nicknames.has(name) { faults.push(:not_exclusive(name)) }
     } else {
       if times > times_as_key { faults.push(:not_its_name(name, whole.key)) }
@@ -129,8 +136,9 @@ fn Model.split(edit self, at: Int, parts: [Part<Name, Text>]) -> Row {
 
   _ = @rows.remove(at)
   for part in parts {
-    aliases = part.names.filter(name => whole.exclusive().has(name))
-    nicknames = part.names.filter(name => whole.nicknames.has(name))
+    aliases =
+      part.names.filter(name => whole.exclusive().has(name) and times_dealt(name, parts) == 1)
+    nicknames = part.names.filter(name => whole.nicknames.has(name) or times_dealt(name, parts) > 1)
     @rows.push(Row { key: part.key, aliases, nicknames, value: part.value })
   }
 
@@ -263,6 +271,24 @@ test "every two-way split with new keys gives what the model gives" {
     :add_nickname(:c, :e),
   ]
   compare_two_way_splits(setup, [:a, :b, :d, :e, :f], each(Name.all), each(Name.all))
+}
+
+// With three parts, a name can be shared by some and not others, or by two before it's a third's
+// key. Here :b is an alias, and the hidden nickname of :c.
+test "every three-way split gives what the model gives" {
+  setup: List<Step> = [:insert(:a), :add_alias(:a, :b), :insert(:c), :add_nickname(:c, :b)]
+  var start = AliasMap<Name, Text>.new(), start_model = Model {}
+  for at, step in setup { step_both(edit start, edit start_model, step, "{at}") }
+
+  choices: List<List<Name>> = subsets([:a, :b]) + [[:a, :b, :a]]
+  hands = Name.all.flat_map(key => choices.map(names => (key, names)))
+  first = hands[each(0..hands.size)]
+  for second in hands {
+    for third in hands {
+      var map = copy start, model = copy start_model
+      step_both(edit map, edit model, :split(:a, [first, second, third]), "part ")
+    }
+  }
 }
 
 type Answer = loaded(Report<Name>) | refused(List<Clash<Name>>)
