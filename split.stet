@@ -65,12 +65,17 @@ pub fn AliasMap.split(edit self, name: K, take parts: List<Part<K, V>>) -> ignor
   whole
 }
 
+// The names that the parts so far have as their keys, and those that they list.
+data Dealt<K: Key + Copy + Owned> { keys: Set<K>, listed: Set<K> }
+
+fn Dealt.has(self, name: K) -> Bool { @keys.has(name) or @listed.has(name) }
+
 // Returns the entry's exclusive names that are dealt to several parts.
 fn AliasMap.check_deal(self, whole: Entry<K, V>, parts: [Part<K, V>]) -> Set<K> fails Refusal<K> {
   claim succeeds == @is_fair_deal(whole, parts)
   claim if fails refusal { @is_fault_of_deal(whole, parts, refusal) }
 
-  var dealt = Set<K>(), keys = Set<K>(), shared = Set<K>()
+  var dealt = Dealt<K> { keys: Set(), listed: Set() }, shared = Set<K>()
   for at, part in parts {
     invariant every name: K {
       dealt.has(name) == any i in 0..at { parts[i].has(name) }
@@ -79,14 +84,13 @@ fn AliasMap.check_deal(self, whole: Entry<K, V>, parts: [Part<K, V>]) -> Set<K> 
     invariant every i in 0..at { @is_fair_part(whole, parts[i]) }
     invariant shares_no_exclusive_name(whole, parts[..at])
 
-    @check_part(whole, part, dealt, keys)
+    @check_part(whole, part, dealt)
     for name in part.names {
-      if whole.owns(name) and dealt.has(name) { shared.add(name) }
+      if dealt.listed.has(name) and whole.owns(name) { shared.add(name) }
     }
 
-    keys.add(part.key)
-    dealt.add(part.key)
-    dealt.extend(part.names)
+    dealt.keys.add(part.key)
+    dealt.listed.extend(part.names)
   }
 
   if not dealt.has(whole.key) { fail :not_dealt(whole.key) }
@@ -101,8 +105,8 @@ fn AliasMap.check_deal(self, whole: Entry<K, V>, parts: [Part<K, V>]) -> Set<K> 
   shared
 }
 
-// `dealt` has the names that went to earlier parts, and `keys` has those parts' keys.
-fn AliasMap.check_part(self, whole: Entry<K, V>, part: Part<K, V>, dealt: Set<K>, keys: Set<K>)
+// `dealt` has the names that went to earlier parts.
+fn AliasMap.check_part(self, whole: Entry<K, V>, part: Part<K, V>, dealt: Dealt<K>)
     fails Refusal<K> {
   claim succeeds
     == (@is_fair_part(whole, part) and every name: K {
@@ -128,14 +132,14 @@ fn AliasMap.check_part(self, whole: Entry<K, V>, part: Part<K, V>, dealt: Set<K>
 
   if dealt.has(part.key) { fail :dealt_twice(part.key) }
   for name in part.names {
-    if name != part.key { check_name(whole, name, keys) }
+    if name != part.key { check_name(whole, name, dealt) }
   }
 }
 
-fn check_name<K: Key + Copy + Owned, V: Owned>(whole: Entry<K, V>, name: K, keys: Set<K>)
+fn check_name<K: Key + Copy + Owned, V: Owned>(whole: Entry<K, V>, name: K, dealt: Dealt<K>)
     fails Refusal<K> {
   if whole.role_of(name) is none { fail :not_its_name(name, whole.key) }
-  if whole.owns(name) and keys.has(name) { fail :dealt_twice(name) }
+  if whole.owns(name) and dealt.keys.has(name) { fail :dealt_twice(name) }
 }
 
 fn AliasMap.add_parts(edit self, whole: Entry<K, V>, shared: Set<K>, take parts: List<Part<K, V>>) {
