@@ -46,6 +46,21 @@ pub fn AliasMap.split(edit self, name: K, take parts: List<Part<K, V>>) -> ignor
     }
   }
 
+  // If it went to several parts, it picks no entry, so looking it up is ambiguous.
+  claim every id: Id, other: K {
+    if succeeds
+        and (old self).picks(name, id)
+        and (old self).reaches(other, id)
+        and is_dealt_to_several(other, old parts) {
+      not @picks_one(other)
+    }
+  }
+
+  // No shared name picks a part, even if it's a nickname that was hidden.
+  claim every id: Id, other: K {
+    if succeeds and id >= first and is_dealt_to_several(other, old parts) { not @picks(other, id) }
+  }
+
   // No other entry loses an exclusive name.
   claim every id, held in old @by_id {
     every other: K {
@@ -74,18 +89,38 @@ fn Dealt.has(self, name: K) -> Bool { @keys.has(name) or @listed.has(name) }
 fn AliasMap.check_deal(self, whole: Entry<K, V>, parts: [Part<K, V>]) -> Set<K> fails Refusal<K> {
   claim succeeds == @is_fair_deal(whole, parts)
   claim if fails refusal { @is_fault_of_deal(whole, parts, refusal) }
+  claim if succeeds {
+    every name: K {
+      result.has(name) == (whole.owns(name) and is_dealt_to_several(name, parts))
+    }
+  }
 
   var dealt = Dealt<K> { keys: Set(), listed: Set() }, shared = Set<K>()
   for at, part in parts {
     invariant every name: K {
-      dealt.has(name) == any i in 0..at { parts[i].has(name) }
+      dealt.keys.has(name) == any i in 0..at { parts[i].key == name }
+    }
+
+    invariant every name: K {
+      dealt.listed.has(name) == any i in 0..at { parts[i].names.has(name) }
+    }
+
+    invariant every name: K {
+      shared.has(name) == (whole.owns(name) and is_dealt_to_several(name, parts[..at]))
     }
 
     invariant every i in 0..at { @is_fair_part(whole, parts[i]) }
-    invariant shares_no_exclusive_name(whole, parts[..at])
+    invariant shares_no_key(parts[..at])
 
     @check_part(whole, part, dealt)
-    for name in part.names {
+    spec shared_before = shared
+    for done, name in part.names {
+      invariant every other: K {
+        shared.has(other)
+          == (shared_before.has(other)
+            or (part.names[..done].has(other) and dealt.listed.has(other) and whole.owns(other)))
+      }
+
       if dealt.listed.has(name) and whole.owns(name) { shared.add(name) }
     }
 
@@ -109,9 +144,9 @@ fn AliasMap.check_deal(self, whole: Entry<K, V>, parts: [Part<K, V>]) -> Set<K> 
 fn AliasMap.check_part(self, whole: Entry<K, V>, part: Part<K, V>, dealt: Dealt<K>)
     fails Refusal<K> {
   claim succeeds
-    == (@is_fair_part(whole, part) and every name: K {
-      if part.has(name) and dealt.has(name) { whole.nicknames.has(name) }
-    })
+    == (@is_fair_part(whole, part)
+      and not dealt.has(part.key)
+      and every name in part.names { not (whole.owns(name) and dealt.keys.has(name)) })
 
   claim if fails refusal {
     match refusal {
@@ -119,8 +154,12 @@ fn AliasMap.check_part(self, whole: Entry<K, V>, part: Part<K, V>, dealt: Dealt<
       :taken(_, _) => whole.role_of(part.key) is none and @is_taken(part.key, refusal)
       :not_its_name(name, key) =>
         part.has(name) and name != part.key and whole.role_of(name) is none and key == whole.key
-      :dealt_twice(name) =>
-        part.owns(name, whole) and not whole.nicknames.has(name) and dealt.has(name)
+      :dealt_twice(name) => not whole.nicknames.has(name)
+        and if name == part.key {
+          dealt.has(name)
+        } else {
+          part.has(name) and whole.owns(name) and dealt.keys.has(name)
+        }
       else => false
     }
   }
@@ -147,27 +186,31 @@ fn AliasMap.add_parts(edit self, whole: Entry<K, V>, shared: Set<K>, take parts:
     not whole.nicknames.has(part.key) and not @owners.has(part.key)
   }
 
-  proved require shares_no_exclusive_name(whole, parts)
+  proved require shares_no_key(parts)
+  proved require every name: K {
+    shared.has(name) == (is_exclusive(whole, name) and is_dealt_to_several(name, parts))
+  }
+
   proved require every name: K { not (is_exclusive(whole, name) and @owners.has(name)) }
   spec first = old @next_id
   claim every name: K {
     if @owners.has(name) {
-      (old @owners).has(name) or any part in old parts { part.owns(name, whole) }
+      (old @owners).has(name) or any part in old parts { part.owns(name, whole, shared.has(name)) }
     }
   }
 
   claim @next_id == first + (old parts).size
-  claim every at, part in old parts { @has_part(first + at, part, whole) }
+  claim every at, part in old parts { @has_part(first + at, part, whole, old parts) }
   claim every id: Id {
     first <= id < first + (old parts).size or identical(@by_id.get(id), (old @by_id).get(id))
   }
 
   for at, part in take parts {
     invariant @next_id == first + at
-    invariant every i in 0..at { @has_part(first + i, (old parts)[i], whole) }
+    invariant every i in 0..at { @has_part(first + i, (old parts)[i], whole, old parts) }
     invariant every name: K {
       if @owners.has(name) and not (old @owners).has(name) {
-        any i in 0..at { (old parts)[i].owns(name, whole) }
+        any i in 0..at { (old parts)[i].owns(name, whole, shared.has(name)) }
       }
     }
 
@@ -176,12 +219,20 @@ fn AliasMap.add_parts(edit self, whole: Entry<K, V>, shared: Set<K>, take parts:
 }
 
 fn AliasMap.add_part(edit self, whole: Entry<K, V>, shared: Set<K>, take part: Part<K, V>) {
-  proved require every name: K { not (part.owns(name, whole) and @owners.has(name)) }
+  proved require every name: K {
+    not (part.owns(name, whole, shared.has(name)) and @owners.has(name))
+  }
 
-  claim @has_part(old @next_id, old part, whole)
+  claim @by_id.has(old @next_id) and identical(@by_id[old @next_id].value, (old part).value)
+  claim every name: K {
+    @role(old @next_id, name) == (old part).role_of(name, whole, shared.has(name))
+  }
+
   claim @is_same_but(old self, old @next_id) and @next_id == old @next_id + 1
   claim every name: K {
-    if @owners.has(name) { (old @owners).has(name) or (old part).owns(name, whole) }
+    if @owners.has(name) {
+      (old @owners).has(name) or (old part).owns(name, whole, shared.has(name))
+    }
   }
 
   spec before = part
@@ -192,7 +243,11 @@ fn AliasMap.add_part(edit self, whole: Entry<K, V>, shared: Set<K>, take part: P
     invariant @by_id.has(id) and identical(@by_id[id].value, before.value)
     invariant every other: K {
       @role(id, other)
-        == if other == key or names[..at].has(other) { before.role_of(other, whole) } else { none }
+        == if other == key or names[..at].has(other) {
+          before.role_of(other, whole, shared.has(other))
+        } else {
+          none
+        }
     }
 
     if whole.owns(name) and not shared.has(name) {

@@ -162,7 +162,7 @@ spec fn AliasMap.is_split_of(self, before: AliasMap<K, V>, whole: Id, parts: [Pa
   first = before.next_id
   before.by_id.has(whole)
     and not @by_id.has(whole)
-    and (every at, part in parts { @has_part(first + at, part, before.by_id[whole]) })
+    and (every at, part in parts { @has_part(first + at, part, before.by_id[whole], parts) })
     and every id: Id {
       id == whole
         or first <= id < first + parts.size
@@ -172,23 +172,34 @@ spec fn AliasMap.is_split_of(self, before: AliasMap<K, V>, whole: Id, parts: [Pa
 
 spec fn Part.has(self, name: K) -> Bool { name == @key or @names.has(name) }
 
+// Whether a name is dealt to two or more parts.
+spec fn is_dealt_to_several<K: Key + Copy + Owned, V: Owned>(name: K, parts: [Part<K, V>]) -> Bool {
+  any i in 0..parts.size, j in 0..i { parts[i].has(name) and parts[j].has(name) }
+}
+
 // Whether the name is to be this part's key or one of its aliases.
-spec fn Part.owns(self, name: K, whole: Entry<K, V>) -> Bool {
-  name == @key or (@names.has(name) and is_exclusive(whole, name))
+spec fn Part.owns(self, name: K, whole: Entry<K, V>, is_shared: Bool) -> Bool {
+  name == @key or (@names.has(name) and is_exclusive(whole, name) and not is_shared)
 }
 
 // What a name is to this part of the whole entry.
-spec fn Part.role_of(self, name: K, whole: Entry<K, V>) -> Role? {
+spec fn Part.role_of(self, name: K, whole: Entry<K, V>, is_shared: Bool) -> Role? {
   if name == @key { return :key }
   if not @names.has(name) { return none }
-  if whole.owns(name) { :alias } else { :nickname }
+  if whole.owns(name) and not is_shared { :alias } else { :nickname }
 }
 
-// Whether the entry with this id is just what the part asked for.
-spec fn AliasMap.has_part(self, id: Id, part: Part<K, V>, whole: Entry<K, V>) -> Bool {
-  @by_id.has(id)
-    and identical(@by_id[id].value, part.value)
-    and every name: K { @role(id, name) == part.role_of(name, whole) }
+// Whether the entry with this id is just what one of the parts asked for.
+spec fn AliasMap.has_part(
+  self,
+  id: Id,
+  part: Part<K, V>,
+  whole: Entry<K, V>,
+  parts: [Part<K, V>],
+) -> Bool {
+  @by_id.has(id) and identical(@by_id[id].value, part.value) and every name: K {
+    @role(id, name) == part.role_of(name, whole, is_dealt_to_several(name, parts))
+  }
 }
 
 // The part's key is one of the entry's exclusive names, or a new name that no entry owns. Its other
@@ -198,13 +209,13 @@ spec fn AliasMap.is_fair_part(self, whole: Entry<K, V>, part: Part<K, V>) -> Boo
     and every name in part.names { name == part.key or whole.role_of(name) is not none }
 }
 
-// Each part is fair, they have all of the entry's names, and no two have the same exclusive name.
+// Each part is fair, they have all of the entry's names, and none has another's key.
 spec fn AliasMap.is_fair_deal(self, whole: Entry<K, V>, parts: [Part<K, V>]) -> Bool {
   (every part in parts { @is_fair_part(whole, part) })
     and (every name: K {
       whole.role_of(name) is none or any part in parts { part.has(name) }
     })
-    and shares_no_exclusive_name(whole, parts)
+    and shares_no_key(parts)
 }
 
 // A `proved require` says this in place of `owns`. If one calls an ordinary function, an
@@ -213,13 +224,10 @@ spec fn is_exclusive<K: Key + Copy + Owned, V: Owned>(whole: Entry<K, V>, name: 
   name == whole.key or whole.aliases.has(name)
 }
 
-// Only the entry's nicknames go to more than one part.
-spec fn shares_no_exclusive_name<K: Key + Copy + Owned, V: Owned>(
-  whole: Entry<K, V>,
-  parts: [Part<K, V>],
-) -> Bool {
-  every i in 0..parts.size, j in 0..i, name: K {
-    if parts[i].has(name) and parts[j].has(name) { whole.nicknames.has(name) }
+// A part's key goes to no other part.
+spec fn shares_no_key<K: Key + Copy + Owned, V: Owned>(parts: [Part<K, V>]) -> Bool {
+  every i in 0..parts.size, j in 0..i {
+    not parts[i].has(parts[j].key) and not parts[j].has(parts[i].key)
   }
 }
 
@@ -240,9 +248,12 @@ spec fn AliasMap.is_fault_of_deal(
       and whole.role_of(name) is none
       and any part in parts { part.key == name }
     :not_exclusive(name) => whole.nicknames.has(name) and any part in parts { part.key == name }
-    :dealt_twice(name) => not whole.nicknames.has(name) and any i in 0..parts.size, j in 0..i {
-      parts[i].owns(name, whole) and parts[j].owns(name, whole)
-    }
+    :dealt_twice(name) => not whole.nicknames.has(name)
+      and any i in 0..parts.size, j in 0..parts.size {
+        i != j
+          and parts[i].key == name
+          and (parts[j].key == name or (whole.owns(name) and parts[j].has(name)))
+      }
     else => false
   }
 }
