@@ -78,6 +78,14 @@ fn main() {
   Console.print("as previewed: {pantry.load(rows, keep_heavier) == previewed}")
   Console.print(describe(pantry, :code(8)))
   Console.print(describe(pantry, :word("s")))
+
+  _ = pantry.split(:word("sugar"), [
+    Part { key: :word("cane"), names: [:word("sugar"), :word("s")], value: Stock { grams: 20 } },
+    Part { key: :word("beet"), names: [:word("sugar")], value: Stock { grams: 40 } },
+  ])
+  if pantry.lookup(:word("sugar")) is :ambiguous(sugars) {
+    Console.print("shared by {sugars.map(entry => entry.value.grams)}")
+  }
 }
 END
 
@@ -93,4 +101,5 @@ only a nickname
 as previewed: true
 50 g by its key
 60 g by its nickname
+shared by [20, 40]
 END
