@@ -57,8 +57,8 @@ pub fn AliasMap.split(edit self, name: K, take parts: List<Part<K, V>>) -> ignor
   }
 
   // No shared name picks a part, even if it's a nickname that was hidden.
-  claim every id: Id, other: K {
-    if succeeds and id >= first and is_dealt_to_several(other, old parts) { not @picks(other, id) }
+  claim every at in 0..(old parts).size, other: K {
+    if succeeds and is_dealt_to_several(other, old parts) { not @picks(other, first + at) }
   }
 
   // No other entry loses an exclusive name.
@@ -77,13 +77,53 @@ pub fn AliasMap.split(edit self, name: K, take parts: List<Part<K, V>>) -> ignor
     if (old self).reaches(other, id) and not whole.owns(other) { not @owners.has(other) }
   }
 
+  // No part owns a shared name. So if it reaches one, it also reaches the two that share it.
+  prove every at in 0..(old parts).size, other: K {
+    if is_dealt_to_several(other, old parts) { not @by_id[first + at].owns(other) }
+  }
+
+  prove every other: K {
+    if is_dealt_to_several(other, old parts) and not @owners.has(other) { not @picks_one(other) }
+  }
+
   whole
 }
 
-// The names that the parts so far have as their keys, and those that they list.
-data Dealt<K: Key + Copy + Owned> { keys: Set<K>, listed: Set<K> }
+// What the parts so far were dealt: their keys, the names that they list, and those of the entry's
+// exclusive names that several of them list.
+data Dealt<K: Key + Copy + Owned> { keys: Set<K>, listed: Set<K>, shared: Set<K> }
 
 fn Dealt.has(self, name: K) -> Bool { @keys.has(name) or @listed.has(name) }
+
+fn Dealt.add<K: Key + Copy + Owned, V: Owned>(edit self, whole: Entry<K, V>, part: Part<K, V>) {
+  claim every name: K {
+    @keys.has(name) == ((old @keys).has(name) or name == part.key)
+  }
+
+  claim every name: K {
+    @listed.has(name) == ((old @listed).has(name) or part.names.has(name))
+  }
+
+  claim every name: K {
+    @shared.has(name)
+      == ((old @shared).has(name)
+        or (part.names.has(name) and (old @listed).has(name) and whole.owns(name)))
+  }
+
+  // This comes first, so that a name isn't shared just because one part lists it twice.
+  for at, name in part.names {
+    invariant every other: K {
+      @shared.has(other)
+        == ((old @shared).has(other)
+          or (part.names[..at].has(other) and @listed.has(other) and whole.owns(other)))
+    }
+
+    if @listed.has(name) and whole.owns(name) { @shared.add(name) }
+  }
+
+  @keys.add(part.key)
+  @listed.extend(part.names)
+}
 
 // Returns the entry's exclusive names that are dealt to several parts.
 fn AliasMap.check_deal(self, whole: Entry<K, V>, parts: [Part<K, V>]) -> Set<K> fails Refusal<K> {
@@ -95,7 +135,7 @@ fn AliasMap.check_deal(self, whole: Entry<K, V>, parts: [Part<K, V>]) -> Set<K> 
     }
   }
 
-  var dealt = Dealt<K> { keys: Set(), listed: Set() }, shared = Set<K>()
+  var dealt = Dealt<K> { keys: Set(), listed: Set(), shared: Set() }
   for at, part in parts {
     invariant every name: K {
       dealt.keys.has(name) == any i in 0..at { parts[i].key == name }
@@ -106,26 +146,33 @@ fn AliasMap.check_deal(self, whole: Entry<K, V>, parts: [Part<K, V>]) -> Set<K> 
     }
 
     invariant every name: K {
-      shared.has(name) == (whole.owns(name) and is_dealt_to_several(name, parts[..at]))
+      dealt.shared.has(name) == (whole.owns(name) and is_dealt_to_several(name, parts[..at]))
     }
 
     invariant every i in 0..at { @is_fair_part(whole, parts[i]) }
     invariant shares_no_key(parts[..at])
 
     @check_part(whole, part, dealt)
-    spec shared_before = shared
-    for done, name in part.names {
-      invariant every other: K {
-        shared.has(other)
-          == (shared_before.has(other)
-            or (part.names[..done].has(other) and dealt.listed.has(other) and whole.owns(other)))
-      }
+    dealt.add(whole, part)
+  }
 
-      if dealt.listed.has(name) and whole.owns(name) { shared.add(name) }
-    }
+  // An importer's release needs this step for some types of name.
+  prove every name: K {
+    dealt.has(name) == any part in parts { part.has(name) }
+  }
 
-    dealt.keys.add(part.key)
-    dealt.listed.extend(part.names)
+  check_all_dealt(whole, dealt)
+  take dealt.shared
+}
+
+fn check_all_dealt<K: Key + Copy + Owned, V: Owned>(whole: Entry<K, V>, dealt: Dealt<K>)
+    fails Refusal<K> {
+  claim if succeeds {
+    every name: K { whole.role_of(name) is none or dealt.has(name) }
+  }
+
+  claim if fails refusal {
+    refusal is :not_dealt(name) and whole.role_of(name) is not none and not dealt.has(name)
   }
 
   if not dealt.has(whole.key) { fail :not_dealt(whole.key) }
@@ -136,8 +183,6 @@ fn AliasMap.check_deal(self, whole: Entry<K, V>, parts: [Part<K, V>]) -> Set<K> 
   for nickname in whole.nicknames {
     if not dealt.has(nickname) { fail :not_dealt(nickname) }
   }
-
-  shared
 }
 
 // `dealt` has the names that went to earlier parts.
@@ -248,6 +293,17 @@ fn AliasMap.add_part(edit self, whole: Entry<K, V>, shared: Set<K>, take part: P
         } else {
           none
         }
+    }
+
+    invariant every other: K {
+      if @owners.has(other) {
+        (old @owners).has(other) or before.owns(other, whole, shared.has(other))
+      }
+    }
+
+    // Without this step, an importer's release needs a long search.
+    prove every other: K {
+      names[..at + 1].has(other) == (other == name or names[..at].has(other))
     }
 
     if whole.owns(name) and not shared.has(name) {
