@@ -29,6 +29,16 @@ fn main() {
     Part { key: "nautical mile", value: 1_852_000 },
   ])
 
+  // A name that's dealt to several parts becomes a nickname of each.
+  units.insert("foot", 305)
+  units.split("foot", [
+    Part { key: "English foot", names: ["foot"], value: 305 },
+    Part { key: "Roman foot", names: ["foot"], value: 296 },
+  ])
+  if units.lookup("foot") is :ambiguous(feet) {
+    Console.print(feet.map(unit => unit.key).join(" or "))
+  }
+
   // A load takes the whole table, or else fails with every clash and changes nothing.
   report = units.load([
     Row { key: "metre", aliases: ["mtr"], value: 1000 },
@@ -38,7 +48,7 @@ fn main() {
 }
 ```
 
-That prints `meter is 1000 mm, by its alias`, `meter or mile`, `no such unit` and `m now means meter or mile or millimeter`. demo/main.stet is a longer program to start from.
+That prints `meter is 1000 mm, by its alias`, `meter or mile`, `no such unit`, `English foot or Roman foot` and `m now means meter or mile or millimeter`. demo/main.stet is a longer program to start from.
 
 ## The calls
 A name can be any type that a Map's key can, as long as it owns its data, so use Text and not Str. Each call that picks an entry accepts any name that reaches just one, and otherwise fails with `:unknown` or `:ambiguous`. Only `remove` asks for an exclusive name. The failures are the cases of `Refusal`, or for a table a `LoadRefusal`, and a call that fails changes nothing in the map. A refused `insert`, `split` or `load` drops the values that it was given, which matters if they can't be copied.
@@ -56,7 +66,7 @@ A name can be any type that a Map's key can, as long as it owns its data, so use
 | `remove(name)` | Removes the entry with all its names, and returns it. The name has to be its key or an alias, so repeating a removal never removes a second entry. A nickname of just one entry fails with `:only_nickname`. |
 | `merge(kept, absorbed, combine)` | Gives the first entry all the second's names, and the value that `combine` makes of the two. `combine` may fail. |
 | `merge_in_place(kept, absorbed, fold)` | Merges in the same way, but `fold` edits the first value and takes the second for its own. `fold` can't fail. |
-| `split(name, parts)` | Replaces the entry by the parts, and returns the old one. Each exclusive name has to go to exactly one part, and each nickname to at least one. A part's key is one of those exclusive names, or a name that the entry doesn't have, which fails with `:taken` if another entry owns it. No two parts have the same key, and a part has no other new name. |
+| `split(name, parts)` | Replaces the entry by the parts, and returns the old one. Each of its names has to go to at least one part. An exclusive name that goes to just one stays exclusive, and one that goes to several becomes a nickname of each. A part's key is one of the entry's exclusive names, or a name that the entry doesn't have, which fails with `:taken` if another entry owns it. A key can't go to another part too, and a part has no other new name. |
 | `load(rows, fold)` | Adds each row or joins it to an entry, and returns a `Report`. If there's any clash, it loads nothing. |
 | `preview(rows)` | Gives the report or the failure that `load` would. It only borrows the rows, and changes nothing. |
 | `into_rows()` | Uses up the map, and gives a row for each entry, oldest first, with its hidden nicknames too. So `a.load(b.into_rows(), fold)` joins two maps. |
@@ -84,7 +94,8 @@ A `Report` has `outcomes`, with `:added` or `:joined(key)` for each row, and `sh
 - An entry has one preferred key, which isn't also its alias or nickname. Promotion doesn't change where any name leads.
 - A merge of two different entries succeeds if `combine` does, and stores its result. The names that then reach the combined entry are exactly those that reached either one.
 - A merge in place of two different entries always succeeds, and stores what `fold` made of the two values. It gives the refusal that `merge` would, or else leaves every name with the same role and leading to the same entries.
-- A split succeeds exactly when its name picks one entry and the deal follows the rule above. Each name that reached the entry then reaches just the parts that it was dealt to, out of the new ones. Each part has the key that it asked for, and every other entry keeps its exclusive names.
+- A split succeeds exactly when its name picks one entry and the deal follows the rule above. Each name that reached the entry then reaches just the parts that it was dealt to, out of the new ones. Each part has the key that it asked for, and every other entry keeps its exclusive names. The entry that's returned is just as it was.
+- A name that a split deals to several parts is a nickname of each, and straight afterward a lookup never picks one of them by it. It's ambiguous, unless it's a nickname that another entry's exclusive name was already hiding. An exclusive name that's dealt to one part stays exclusive.
 - `remove` succeeds exactly when an entry owns the name, and removes that entry and no other.
 - A load succeeds exactly when its table has no clash, and the order of the rows never decides that. A refusal lists all the clashes and nothing else. Each has just the right keys, oldest first, or rows, ascending.
 - After a load, every entry keeps its key, its age and its exclusive names, and all of a row's exclusive names lead to one entry. That's the entry that the row matched, or else a new one with the row's key and value, younger than all before it. Each entry has just its old names and those of its rows, in the strongest role. The report says truly which rows were added, and what the others joined.
@@ -108,4 +119,4 @@ A `Report` has `outcomes`, with `:added` or `:joined(key)` for each row, and `sh
 ## What's only tested
 Of a load: which shifts it reports and their order, that its clashes come once each and in the order above, and that `fold` is called once for each joining row, in table order, with its result stored. These are compared with a plain model, on random tables and on every table of two short rows for a sample map. That the three table calls copy no value is tested with values that can't be copied. test/large_tables.sh loads 400,000 rows in large tables and 10,000 one at a time, in under three seconds.
 
-The wording of each refusal's message, and that the calls stay quick with 50,000 entries or names, if the values are Ints, or lists that are merged in place. That `merge_in_place` copies neither value isn't a claim: it's tested with values that the compiler refuses to copy. The tests also compare the package with a plain list of entries, on random runs of every operation and on every two-way split of two sample entries, with old keys and new. The scripts in test/ add the package to new projects, and release and run them. One is the example above. Another makes every call, with its own name type, values that can't be copied and both `must` lines.
+The wording of each refusal's message, and that the calls stay quick with 50,000 entries or names, if the values are Ints, or lists that are merged in place. test/large_split.sh shares two names between 50,000 parts, in under a second. That `merge_in_place` copies neither value isn't a claim: it's tested with values that the compiler refuses to copy. The tests also compare the package with a plain list of entries, on random runs of every operation, on every two-way split of two sample entries, with old keys and new, and on the three-way splits of another. The scripts in test/ add the package to new projects, and release and run them. One is the example above. Another makes every call, with its own name type, values that can't be copied and both `must` lines.

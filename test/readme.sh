@@ -16,5 +16,6 @@ diff - "$scratch/printed" <<'END'
 meter is 1000 mm, by its alias
 meter or mile
 no such unit
+English foot or Roman foot
 m now means meter or mile or millimeter
 END
