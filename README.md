@@ -89,32 +89,52 @@ A `Report` has `outcomes`, with `:added` or `:joined(key)` for each row, and `sh
 `load`, `preview` and `into_rows` copy no value. As with any call that takes its argument, Stet does copy the rows or the map for you if you use them again afterward. The time that a load takes depends on the size of the table and of the shifts that it lists, and not on the map's.
 
 ## What's proved
+A name *reaches* the entries that a lookup of it gives, and *picks* an entry if it reaches just that one.
+
+**Names**
 - No exclusive name belongs to two entries, and looking one up always gives its owner.
 - Any other lookup gives all the entries that have that nickname, once each and oldest first, and no others.
+- No name dangles: a lookup gives only entries that are in the map. A removed entry's exclusive names are free again.
 - An entry has one preferred key, which isn't also its alias or nickname. Promotion doesn't change where any name leads.
-- A merge of two different entries succeeds if `combine` does, and stores its result. The names that then reach the combined entry are exactly those that reached either one.
-- A merge in place of two different entries always succeeds, and stores what `fold` made of the two values. It gives the refusal that `merge` would, or else leaves every name with the same role and leading to the same entries.
-- A split succeeds exactly when its name picks one entry and the deal follows the rule above. Each name that reached the entry then reaches just the parts that it was dealt to, out of the new ones. Each part has the key that it asked for, and every other entry keeps its exclusive names. The entry that's returned is just as it was.
-- A name that a split deals to several parts is a nickname of each, and straight afterward a lookup never picks one of them by it. It's ambiguous, unless it's a nickname that another entry's exclusive name was already hiding. An exclusive name that's dealt to one part stays exclusive.
 - `remove` succeeds exactly when an entry owns the name, and removes that entry and no other.
-- A load succeeds exactly when its table has no clash, and the order of the rows never decides that. A refusal lists all the clashes and nothing else. Each has just the right keys, oldest first, or rows, ascending.
-- After a load, every entry keeps its key, its age and its exclusive names, and all of a row's exclusive names lead to one entry. That's the entry that the row matched, or else a new one with the row's key and value, younger than all before it. Each entry has just its old names and those of its rows, in the strongest role. The report says truly which rows were added, and what the others joined.
+- `entries` lists every entry once, and `size` counts them. `value` gives the value of the entry that the name picks, and assigning to it changes nothing else.
+
+**Merges**
+- A merge of two different entries succeeds if `combine` does, and stores its result. The names that then reach the combined entry are exactly those that reached either one.
+- A merge in place of two different entries always succeeds, and stores what `fold` made of the two values. It treats names just as `merge` does, and gives the same refusals.
+- A merge calls `combine` or `fold` once, or not at all if it's refused. If `combine` fails, so does the merge.
+
+**Splits**
+- A split succeeds exactly when its name picks an entry and the parts follow the rules in the table of calls.
+- Each part gets the key and the value that it asked for, and every other entry keeps its exclusive names. The entry that's returned is just as it was.
+- Each name that reached the entry then reaches every part that it was dealt to, and no other part.
+- An exclusive name that's dealt to one part stays exclusive.
+- A name that's dealt to several parts is a nickname of each, and is ambiguous straight afterward. The exception is a nickname that was already hidden, which still gives the entry that owns that name.
+
+**Tables**
+- A load succeeds exactly when its table has no clash, whatever the order of its rows.
+- A refused load lists all the clashes and nothing else, and doesn't call `fold`. Each clash has just the right keys, oldest first, or rows, ascending.
+- After a load, every entry keeps its key, its age and its exclusive names. It has just its old names and those of its rows, each in its strongest role.
+- All of a row's exclusive names lead to one entry. That's the entry that the row matched, or else a new one with the row's key and value, younger than all before it.
+- The report says truly which rows were added, and what the others joined. Its shifts, and the value of an entry that a row joins, are only tested.
 - `preview` gives the same report or failure as `load`.
 - `into_rows` gives each entry's names and value, once and oldest first. Those rows always load into an empty map, which then has the same entries in the same order of age, and each name reaches the same ones.
-- No name dangles: a lookup gives only entries that are in the map. A removed entry's exclusive names are free again.
-- `insert`, and each call below it in the table, changes nothing if it fails, and otherwise alters no entry but those that it's about.
-- `entries` lists every entry once, and `size` counts them. `value` gives the value of the entry that the name picks, and assigning to it changes nothing else.
-- A refusal gives a true reason, with the right names. `:unknown` means that the name reaches nothing, `:ambiguous` lists the keys of all its candidates, oldest first, `:taken` names the owner, and `:only_nickname` names the one entry that the nickname reaches. A bad deal is refused for a fault that it really has.
-- A merge calls `combine` once, or not at all if it's refused, and passes on its failure. A merge in place calls `fold` once, or not at all if it's refused. A refused load doesn't call it.
-- No call in the table panics, except that `insert`, `split` and `load` do once 2^63 entries have been made.
+
+**Every call**
+- A call that fails changes nothing in the map.
+- A call alters no entry but those that it's about. It can still change where another entry's nickname leads, by hiding, uncovering or sharing it.
+- A refusal gives a true reason, with the right names. `:unknown` means that the name reaches nothing, `:ambiguous` lists the keys of all its candidates, oldest first, `:taken` names the owner, and `:only_nickname` names the one entry that the nickname reaches. A split is refused for a fault that it really has.
+- No call panics, except that `insert`, `split` and `load` do once 2^63 entries have been made.
 
 ### Where the proofs stop
-- They're checked for Int values, with Int names. Most are checked for the demo's Text names too. Other types are only tested.
-- The rules about `value` are proved in proved.stet, for Text names alone. So are the rules that `merge` never panics and about its calls of `combine`, for one function that can fail but can't panic. If your `combine` panics, so does the merge.
-- That `merge_in_place` never panics, how often it calls `fold` and what value it stores are proved there too, for Text names and one `fold` that can't panic. If yours does, so does the merge. Its names and refusals are proved for any `fold`, and their agreement with `merge` for Int names alone.
-- What a load does to names, its agreement with `preview`, the rule about the order of rows, `into_rows` and rebuilding a map are proved for Int names and any `fold`. That a load never panics, and doesn't call `fold` if it's refused, are proved for Text names and one `fold` that can't panic. If yours does, the load stops partway.
-- Your own `must not panic` accepts `lookup`, but not `value` or a call that changes the map, since their code has a `panic` in it. `must only panic explicitly` accepts every call.
-- They assume that memory doesn't run out, and don't say how long a call takes.
+- **Your types.** Each rule is proved for Int values, with Int names, Text names or both. Other types are only tested. The rules about `value` are proved for Text names alone. Most rules about tables, and that the two merges agree, are proved for Int names alone.
+- **Your `combine` or `fold`.** What happens to names, and which calls are refused, is proved for any function. The rest is proved for one sample function, with Text names: how often it's called, what a merge in place stores, and that a merge or a load never panics. If your function panics, so does the call, and a load or a merge in place stops partway.
+- **Time and memory.** The proofs assume that memory doesn't run out, and don't say how long a call takes.
+
+### If your code has a `must` line
+`must only panic explicitly` accepts every call. `must not panic` accepts `lookup`, `size`, `entries` and `into_rows`, but not `value`, `preview` or a call that changes the map, since their code has a `panic` in it.
+
+Calling `lookup` under `must not panic` makes your release prove this package's rules again, for your own types. That can take a few minutes, and can fail. It's known to fail if the program splits an entry and its names are a variant such as `a | b | c | d | e | f` (see REVIEWS.md).
 
 ## What's only tested
 Of a load: which shifts it reports and their order, that its clashes come once each and in the order above, and that `fold` is called once for each joining row, in table order, with its result stored. These are compared with a plain model, on random tables and on every table of two short rows for a sample map. That the three table calls copy no value is tested with values that can't be copied. test/large_tables.sh loads 400,000 rows in large tables and 10,000 one at a time, in under three seconds.
