@@ -1,5 +1,71 @@
 # Reviews
 
+## 2027-01-07, second review, at a2bf8f6
+Two bugs, which each stop a release. The second is the first review's bug, which is still there and reaches more programs than was known. No call gave a wrong answer.
+
+To see either, make a project (`stet new DIR tool empty`, then `stet add` this package as local/aliasmap), write src/main.stet and run `stet release`.
+
+### Bug 1: a program that loads or merges can't be released if its names are a larger variant and it proves something about `lookup`
+```stet
+import local/aliasmap { AliasMap, Row }
+
+type Unit = u0 | u1 | u2 | u3 | u4 | u5 | u6 | u7 | u8 | u9
+  | u10 | u11 | u12 | u13 | u14 | u15 | u16 | u17 | u18 | u19
+
+fn choices(map: AliasMap<Unit, Int>, name: Unit) -> Int {
+  claim result != 1
+
+  if map.lookup(name) is :ambiguous(units) { units.size } else { 0 }
+}
+
+fn main() {
+  var map = AliasMap<Unit, Int>.new()
+  map.insert(:u0, 1)
+  map.insert(:u1, 2)
+  map.load([Row { key: :u2, value: 3 }], (_, _) => {})
+  Console.print("{choices(map, :u0)}")
+}
+```
+
+**The right answer** is a release that prints `0`, as it does with ten cases or without the claim. The claim is true, since `lookup` claims that an ambiguous name has at least two candidates. README.md lets a name be any type that a Map's key can, and twenty units or sixty commands is an ordinary number.
+
+**What it did:** it built nothing, after about two minutes.
+```
+release: FAILED: the claim at deps/local.aliasmap/load_lemmas.stet:22 isn't proved.
+```
+With 60 cases, and `map.merge(:u0, :u1, (kept, _) => kept)` in place of the load:
+```
+release: FAILED: 2 claims aren't proved (deps/local.aliasmap/steps.stet:8, deps/local.aliasmap/steps.stet:62).
+```
+Both fail in the same way under `stet prove --thorough`, and with a `must not panic` lookup in place of the claim. The load also fails with 60 cases, and with the package at 520c2fd. `merge` passes with 20 cases, `merge_in_place` with 30, and `add_alias` with 60.
+
+### Bug 2: a program that splits can fail to release without `must not panic`
+In the program above, cut `Unit` to its first ten cases, import `Part` in place of `Row`, and replace the second insert and the load by this:
+```stet
+  map.split(:u0, [Part { key: :u1, names: [:u0], value: 1 }, Part { key: :u2, names: [:u0], value: 1 }])
+```
+
+**The right answer** is a release that prints `2`, as it does without the claim. The ticket says "A program that splits must still be releasable."
+
+**What it did:** `release: FAILED: the claim at deps/local.aliasmap/steps.stet:30 isn't proved.`
+
+It also fails with no claim, in a module that says `must only panic explicitly` and reads `units[0]` and `units[1]` of an `:ambiguous(units)`. That module releases if it maps over the candidates instead. README.md says that this `must` line "accepts every call", and warns only of `must not panic`, so it doesn't prepare a user for either case.
+
+### For the owner to decide
+The first review's six items are still open. These two were seen as well.
+1. **A line break in a name splits a clash's line.** A load that contests "x\ny" prints `the name x`, and then `y is claimed by rows [0, 1]`. README.md promises a line for each clash, and a table's cell can hold a line break. A name on its own isn't quoted in any message, so the empty key gives ` is a preferred key, so …`. The `clashes` themselves are right.
+2. **A `combine` that calls another AliasMap is awkward to use.** With `(x, y) => x + y * rates.value("r")`, the compiler refuses `catch e` on the merge, since it can't tell whose `Refusal` it is. `catch _` works. If `rates` has another type of name, the merge doesn't compile at all. The errors say to convert the failure inside `combine`, but README.md only says that it "may fail".
+
+### What was tried
+- 562,144 deals of two to four parts, through this package and the one from before the ticket (520c2fd), with eight names looked up after each. Every deal that succeeded before gave the same answers, and so did every refusal but some that had been `:dealt_twice`.
+- The claim above with a split that shares a name, for Text, Int, u8, u32, Char, a ranged Int, a Text of limited size and a tuple. All released.
+- Under a `must not panic` lookup: a `combine` or `fold` that prints, counts its calls, is random or fails with a `:same_entry` of its own. Also `entries` and `into_rows` under that line. All released.
+- Values with a cleanup, through accepted and refused calls. Each was dropped once, at the right call. A load whose `fold` waited past a deadline still loaded every row.
+- Names and values borrowed from the map that the call changes, and attempts to change an entry's names from outside, which the compiler refuses.
+- A library built on the package, called from Python and JavaScript. In JavaScript, names such as `__proto__` worked, and a split into 200,000 parts took 0.7 s. `stet test --js`, `stet release` on the package, and `stet prove deps` in an importer pass.
+- Rows read from JSON and written back, and 50 tasks splitting one name in a `shared_state`, of which just one succeeded.
+- Three million rounds of load, split, merge, promote and remove, which used no more memory than ten thousand.
+
 ## 2027-01-07, at 0735f66
 One bug, which stops a release. No call gave a wrong answer.
 
