@@ -6,6 +6,7 @@ pub module
 part load, load_lemmas, load_terms, plan, rows, shifts, split, steps, terms
 
 import ./entry
+import ./name { Name }
 import ./nicknames { Id, NicknameIndex }
 
 pub type Entry<K: Key + Copy + Owned, V: Owned> = entry.Entry<K, V>
@@ -25,19 +26,21 @@ pub type AliasMap<K: Key + Copy + Owned, V: Owned> {
   // `owners` has each entry's exclusive names, and nothing else.
   claim every name, id in @owners { @by_id.has(id) and @by_id[id].owns(name) }
   claim every id, held in @by_id {
-    every name: K {
-      if held.owns(name) { @owners.get(name) == id }
+    every name: Name<K> {
+      if held.owns(name.raw) { @owners.get(name.raw) == id }
     }
   }
   // `nicknames` has each entry's nicknames, hidden or not, and nothing else.
   claim every id: Id {
-    every name: K {
-      @nicknames.has(name, id) == (@by_id.has(id) and @by_id[id].nicknames.has(name))
+    every name: Name<K> {
+      @nicknames.has(name.raw, id) == (@by_id.has(id) and @by_id[id].nicknames.has(name.raw))
     }
   }
   // No exclusive name belongs to two entries.
-  claim every a: Id, b: Id, name: K {
-    if @by_id.has(a) and @by_id.has(b) and @by_id[a].owns(name) and @by_id[b].owns(name) { a == b }
+  claim every a: Id, b: Id, name: Name<K> {
+    if @by_id.has(a) and @by_id.has(b) and @by_id[a].owns(name.raw) and @by_id[b].owns(name.raw) {
+      a == b
+    }
   }
 
 pub type Lookup<K: Key + Copy + Owned, V: Owned> =
@@ -171,8 +174,8 @@ pub fn AliasMap.insert(edit self, key: K, take value: V) fails Refusal<K> {
   claim if fails { identical(self, old self) } else { @is_same_but(old self, id) }
   claim if succeeds { @picks(key, id) and identical(@by_id[id].value, old value) }
   claim if succeeds {
-    every name: K {
-      @role(id, name) == if name == key { :key } else { none }
+    every name: Name<K> {
+      @role(id, name.raw) == if name.raw == key { :key } else { none }
     }
   }
 
@@ -229,21 +232,23 @@ pub fn AliasMap.promote(edit self, name: K) fails Refusal<K> {
   claim if fails refusal { (old self).cannot_pick(name, refusal) }
   claim every id: Id {
     if (old self).picks(name, id) {
-      succeeds and @changes_only_names_of(old self, id) and every other: K {
-        @role(id, other)
-          == if other == name {
+      succeeds and @changes_only_names_of(old self, id) and every other: Name<K> {
+        @role(id, other.raw)
+          == if other.raw == name {
             :key
-          } else if other == (old @by_id)[id].key {
+          } else if other.raw == (old @by_id)[id].key {
             :alias
           } else {
-            (old self).role(id, other)
+            (old self).role(id, other.raw)
           }
       }
     }
   }
 
   // Every name still leads where it did.
-  claim every other: K, id: Id { @reaches(other, id) == (old self).reaches(other, id) }
+  claim every other: Name<K>, id: Id {
+    @reaches(other.raw, id) == (old self).reaches(other.raw, id)
+  }
 
   id = @resolve(name)
   @by_id[id].promote(name)
@@ -316,7 +321,7 @@ pub fn AliasMap.remove(edit self, name: K) -> ignorable Entry<K, V> fails Refusa
 
   // Its exclusive names are free to use again.
   claim if succeeds {
-    every freed: K { not (result.owns(freed) and @owners.has(freed)) }
+    every freed: Name<K> { not (result.owns(freed.raw) and @owners.has(freed.raw)) }
   }
 
   id = @resolve(name)
@@ -367,9 +372,9 @@ pub fn AliasMap.merge<K: Key + Copy + Owned, V: Owned, E>(
   }
 
   // Every name that reached either entry reaches the combined one, and no other name does.
-  claim every a: Id, b: Id, name: K {
+  claim every a: Id, b: Id, name: Name<K> {
     if succeeds and (old self).picks(kept, a) and (old self).picks(absorbed, b) {
-      @reaches(name, a) == ((old self).reaches(name, a) or (old self).reaches(name, b))
+      @reaches(name.raw, a) == ((old self).reaches(name.raw, a) or (old self).reaches(name.raw, b))
     }
   }
 
@@ -407,9 +412,9 @@ pub fn AliasMap.merge_in_place(edit self, kept: K, absorbed: K, fold: fn(edit V,
   }
 
   // Every name that reached either entry reaches the combined one, and no other name does.
-  claim every a: Id, b: Id, name: K {
+  claim every a: Id, b: Id, name: Name<K> {
     if succeeds and (old self).picks(kept, a) and (old self).picks(absorbed, b) {
-      @reaches(name, a) == ((old self).reaches(name, a) or (old self).reaches(name, b))
+      @reaches(name.raw, a) == ((old self).reaches(name.raw, a) or (old self).reaches(name.raw, b))
     }
   }
 

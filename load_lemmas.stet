@@ -27,8 +27,8 @@ proof fn AliasMap.no_clash_can_be_placed(self, rows: [Row<K, V>], joins: [Id?]) 
     if joins[at] is some(id) { @matches(row, id) }
   }
 
-  prove every at in 0..rows.size, name: K {
-    if rows[at].owns(name) and @owners.has(name) { @matches(rows[at], @owners[name]) }
+  prove every at in 0..rows.size, name: Name<K> {
+    if rows[at].owns(name.raw) and @owners.has(name.raw) { @matches(rows[at], @owners[name.raw]) }
   }
 }
 
@@ -37,7 +37,7 @@ internal proof fn AliasMap.rows_can_be_loaded(self, rows: [Row<K, V>], empty: Al
   require @has_rows(rows), empty.is_blank()
   claim empty.can_load(rows) and every row in rows { empty.is_new(row) }
 
-  prove every name: K { not empty.owners.has(name) }
+  prove every name: Name<K> { not empty.owners.has(name.raw) }
 }
 
 // A map that's built from another's rows has those rows too.
@@ -52,22 +52,25 @@ internal proof fn AliasMap.rows_are_kept(
   require every i in 0..rows.size, j in 0..i { built.is_older(rows[j].key, rows[i].key) }
   claim built.has_rows(rows)
 
-  prove every name: K { not empty.owners.has(name) }
+  prove every name: Name<K> { not empty.owners.has(name.raw) }
   prove every i in 0..rows.size, j in 0..rows.size {
     if built.owners[rows[i].key] == built.owners[rows[j].key] { i == j }
   }
 
-  prove every row in rows, name: K {
-    (built.owners.get(name) == built.owners[row.key]) == row.owns(name)
+  prove every row in rows, name: Name<K> {
+    (built.owners.get(name.raw) == built.owners[row.key]) == row.owns(name.raw)
   }
 
-  prove every row in rows, name: K { built.has_name(built.owners[row.key], name) == row.has(name) }
-  prove every row in rows, name: K {
-    not row.aliases.has(row.key) and not (row.owns(name) and row.nicknames.has(name))
+  prove every row in rows, name: Name<K> {
+    built.has_name(built.owners[row.key], name.raw) == row.has(name.raw)
   }
 
-  prove every row in rows, name: K {
-    built.by_id[built.owners[row.key]].owns(name) == row.owns(name)
+  prove every row in rows, name: Name<K> {
+    not row.aliases.has(row.key) and not (row.owns(name.raw) and row.nicknames.has(name.raw))
+  }
+
+  prove every row in rows, name: Name<K> {
+    built.by_id[built.owners[row.key]].owns(name.raw) == row.owns(name.raw)
   }
 
   prove every row in rows { row.describes(built.by_id[built.owners[row.key]]) }
@@ -80,17 +83,17 @@ internal proof fn AliasMap.same_rows_mirror(self, rows: [Row<K, V>], other: Alia
 
   @rows_list_owners(rows)
   other.rows_list_owners(rows)
-  prove every name: K { @owners.has(name) == other.owners.has(name) }
+  prove every name: Name<K> { @owners.has(name.raw) == other.owners.has(name.raw) }
   prove every row in rows { @is_twin(@owners[row.key], other, other.owners[row.key]) }
 }
 
 proof fn AliasMap.rows_list_owners(self, rows: [Row<K, V>]) {
   require @has_rows(rows)
-  claim every name: K {
-    @owners.has(name) == any row in rows { row.owns(name) }
+  claim every name: Name<K> {
+    @owners.has(name.raw) == any row in rows { row.owns(name.raw) }
   }
 
-  claim every row in rows, name: K {
-    if row.owns(name) { @owners.get(name) == @owners.get(row.key) }
+  claim every row in rows, name: Name<K> {
+    if row.owns(name.raw) { @owners.get(name.raw) == @owners.get(row.key) }
   }
 }

@@ -8,7 +8,7 @@ spec fn Row.owns(self, name: K) -> Bool { name == @key or @aliases.has(name) }
 spec fn Row.has(self, name: K) -> Bool { @owns(name) or @nicknames.has(name) }
 
 spec fn AliasMap.matches(self, row: Row<K, V>, id: Id) -> Bool {
-  any name: K { row.owns(name) and @owners.get(name) == id }
+  any name: Name<K> { row.owns(name.raw) and @owners.get(name.raw) == id }
 }
 
 // Whether the row matches this entry and no other.
@@ -34,7 +34,8 @@ spec fn AliasMap.is_contested(self, name: K, rows: [Row<K, V>]) -> Bool {
 
 // Whether the table has no clash.
 internal spec fn AliasMap.can_load(self, rows: [Row<K, V>]) -> Bool {
-  (every row in rows { not @bridges(row) }) and every name: K { not @is_contested(name, rows) }
+  (every row in rows { not @bridges(row) })
+    and every name: Name<K> { not @is_contested(name.raw, rows) }
 }
 
 // Whether these are the entries that the rows join, with none for a row that doesn't join one.
@@ -87,7 +88,9 @@ spec fn is_ascending(numbers: [Int]) -> Bool {
 internal spec fn AliasMap.are_clashes(self, rows: [Row<K, V>], clashes: [Clash<K>]) -> Bool {
   (every clash in clashes { @is_clash(rows, clash) })
     and (every at, row in rows { not @bridges(row) or lists_row(clashes, at) })
-    and every name: K { not @is_contested(name, rows) or lists_name(clashes, name) }
+    and every name: Name<K> {
+      not @is_contested(name.raw, rows) or lists_name(clashes, name.raw)
+    }
 }
 
 spec fn lists_row<K: Key + Copy + Owned>(clashes: [Clash<K>], at: Int) -> Bool {
@@ -103,8 +106,8 @@ spec fn AliasMap.indexes_claimants(self, rows: [Row<K, V>], claimants: Map<K, Li
   (every name, claiming in claimants {
     not @owners.has(name) and claiming.size > 0 and are_claimants(name, rows, claiming)
   })
-    and every at in 0..rows.size, name: K {
-      if rows[at].owns(name) { @owners.has(name) or claimants.has(name) }
+    and every at in 0..rows.size, name: Name<K> {
+      if rows[at].owns(name.raw) { @owners.has(name.raw) or claimants.has(name.raw) }
     }
 }
 
@@ -118,11 +121,13 @@ spec fn AliasMap.can_place(self, rows: [Row<K, V>], joins: [Id?]) -> Bool {
     and (every at in 0..rows.size, id: Id {
       if joins[at] == id { @by_id.has(id) }
     })
-    and (every at in 0..rows.size, name: K {
-      if rows[at].owns(name) and @owners.has(name) { @owners.get(name) == joins[at] }
+    and (every at in 0..rows.size, name: Name<K> {
+      if rows[at].owns(name.raw) and @owners.has(name.raw) { @owners.get(name.raw) == joins[at] }
     })
-    and every i in 0..rows.size, j in 0..i, name: K {
-      if rows[i].owns(name) and rows[j].owns(name) { joins[i] is not none and joins[i] == joins[j] }
+    and every i in 0..rows.size, j in 0..i, name: Name<K> {
+      if rows[i].owns(name.raw) and rows[j].owns(name.raw) {
+        joins[i] is not none and joins[i] == joins[j]
+      }
     }
 }
 
@@ -139,11 +144,12 @@ spec fn AliasMap.has_name(self, id: Id, name: K) -> Bool { @role(id, name) is no
 spec fn AliasMap.has_placed(self, before: AliasMap<K, V>, row: Row<K, V>, id: Id) -> Bool {
   @is_same_but(before, id)
     and @by_id.has(id)
-    and (every name: K {
-      @owners.get(name) == if row.owns(name) { some(id) } else { before.owners.get(name) }
+    and (every name: Name<K> {
+      @owners.get(name.raw)
+        == if row.owns(name.raw) { some(id) } else { before.owners.get(name.raw) }
     })
-    and every name: K {
-      @has_name(id, name) == (before.has_name(id, name) or row.has(name))
+    and every name: Name<K> {
+      @has_name(id, name.raw) == (before.has_name(id, name.raw) or row.has(name.raw))
     }
 }
 
@@ -159,14 +165,15 @@ spec fn AliasMap.keeps_entries_of(self, before: AliasMap<K, V>) -> Bool {
 // Whether each entry has just the names that it had and those of the rows that went to it, and owns
 // just the ones that were exclusive in either.
 spec fn AliasMap.has_names_of(self, before: AliasMap<K, V>, rows: [Row<K, V>]) -> Bool {
-  (every name: K, id: Id {
-    (@owners.get(name) == id)
-      == (before.owners.get(name) == id
-        or any row in rows { @is_home_of(row, id) and row.owns(name) })
+  (every name: Name<K>, id: Id {
+    (@owners.get(name.raw) == id)
+      == (before.owners.get(name.raw) == id
+        or any row in rows { @is_home_of(row, id) and row.owns(name.raw) })
   })
-    and every name: K, id: Id {
-      @has_name(id, name)
-        == (before.has_name(id, name) or any row in rows { @is_home_of(row, id) and row.has(name) })
+    and every name: Name<K>, id: Id {
+      @has_name(id, name.raw)
+        == (before.has_name(id, name.raw)
+          or any row in rows { @is_home_of(row, id) and row.has(name.raw) })
     }
 }
 
@@ -205,9 +212,9 @@ spec fn are_together(rows: [Int], joins: [Id?]) -> Bool {
 
 // Whether the row has just the entry's names, in the same roles, and its value.
 spec fn Row.describes(self, held: Entry<K, V>) -> Bool {
-  @key == held.key and identical(@value, held.value) and every name: K {
-    @aliases.has(name) == held.aliases.has(name)
-      and @nicknames.has(name) == held.nicknames.has(name)
+  @key == held.key and identical(@value, held.value) and every name: Name<K> {
+    @aliases.has(name.raw) == held.aliases.has(name.raw)
+      and @nicknames.has(name.raw) == held.nicknames.has(name.raw)
   }
 }
 
@@ -228,8 +235,8 @@ internal spec fn AliasMap.is_mirrored_in(self, other: AliasMap<K, V>) -> Bool {
   (every id, held in @by_id {
     other.owners.get(held.key) is some(twin) and @is_twin(id, other, twin)
   })
-    and every a: K, b: K {
-      if @is_older(a, b) { other.is_older(a, b) }
+    and every a: Name<K>, b: Name<K> {
+      if @is_older(a.raw, b.raw) { other.is_older(a.raw, b.raw) }
     }
 }
 
@@ -237,8 +244,9 @@ spec fn AliasMap.is_twin(self, id: Id, other: AliasMap<K, V>, twin: Id) -> Bool 
   @by_id.has(id)
     and other.by_id.has(twin)
     and identical(@by_id[id].value, other.by_id[twin].value)
-    and every name: K {
-      @role(id, name) == other.role(twin, name) and @reaches(name, id) == other.reaches(name, twin)
+    and every name: Name<K> {
+      @role(id, name.raw) == other.role(twin, name.raw)
+        and @reaches(name.raw, id) == other.reaches(name.raw, twin)
     }
 }
 

@@ -1,5 +1,7 @@
 // Finds the entries that have a nickname.
 
+import ./name { Name }
+
 // Entries are numbered as they're made, and a number is never used again. The indexes hold these
 // and not keys, so they don't have to change when an entry's key does.
 pub type Id = Int
@@ -37,15 +39,16 @@ pub fn NicknameIndex.remove(edit self, name: K, id: Id) {
 }
 
 pub fn NicknameIndex.remove_all(edit self, names: Set<K>, id: Id) {
-  claim every name: K, other: Id {
-    @has(name, other) == ((old self).has(name, other) and not (other == id and names.has(name)))
+  claim every name: Name<K>, other: Id {
+    @has(name.raw, other)
+      == ((old self).has(name.raw, other) and not (other == id and names.has(name.raw)))
   }
 
   for name in names {
-    invariant every each_name: K, other: Id {
-      @has(each_name, other)
-        == ((old self).has(each_name, other)
-          and not (other == id and names.has(each_name) and not _rest.has(each_name)))
+    invariant every each_name: Name<K>, other: Id {
+      @has(each_name.raw, other)
+        == ((old self).has(each_name.raw, other)
+          and not (other == id and names.has(each_name.raw) and not _rest.has(each_name.raw)))
     }
 
     @remove(name, id)

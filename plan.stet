@@ -94,8 +94,8 @@ fn AliasMap.claimants_in(self, rows: [Row<K, V>]) -> Map<K, List<Int>> {
 
   names = rows.map(row => @unowned_names(row))
   claimants = rows_by_name(names)
-  prove every at in 0..rows.size, name: K {
-    names[at].has(name) == (rows[at].owns(name) and not @owners.has(name))
+  prove every at in 0..rows.size, name: Name<K> {
+    names[at].has(name.raw) == (rows[at].owns(name.raw) and not @owners.has(name.raw))
   }
 
   prove every name, claiming in claimants { is_indexed(claimants, name, claiming[0]) }
@@ -103,8 +103,8 @@ fn AliasMap.claimants_in(self, rows: [Row<K, V>]) -> Map<K, List<Int>> {
 }
 
 fn AliasMap.unowned_names(self, row: Row<K, V>) -> List<K> {
-  claim every name: K {
-    result.has(name) == (row.owns(name) and not @owners.has(name))
+  claim every name: Name<K> {
+    result.has(name.raw) == (row.owns(name.raw) and not @owners.has(name.raw))
   }
 
   row.exclusive_names().into_filtered(name => not @owners.has(name))
@@ -118,13 +118,15 @@ fn AliasMap.contests(
 ) -> List<Clash<K>> {
   proved require @are_joins(rows, joins) and @indexes_claimants(rows, claimants)
   claim every clash in result { @is_clash(rows, clash) }
-  claim every name: K { not @is_contested(name, rows) or lists_name(result, name) }
+  claim every name: Name<K> {
+    not @is_contested(name.raw, rows) or lists_name(result, name.raw)
+  }
 
   var contests = List<Clash<K>>()
   for name, claiming in claimants {
     invariant every clash in contests { @is_clash(rows, clash) }
-    invariant every other: K {
-      if @is_contested(other, rows) { _rest.has(other) or lists_name(contests, other) }
+    invariant every other: Name<K> {
+      if @is_contested(other.raw, rows) { _rest.has(other.raw) or lists_name(contests, other.raw) }
     }
 
     proof @contested_unless_together(name, rows, joins, claiming)

@@ -39,32 +39,32 @@ pub fn AliasMap.split(edit self, name: K, take parts: List<Part<K, V>>) -> ignor
   }
 
   // Every name that reached the entry reaches the parts that it was dealt to, and there is one.
-  claim every id: Id, other: K {
-    if succeeds and (old self).picks(name, id) and (old self).reaches(other, id) {
-      (any part in old parts { part.has(other) })
-        and every at, part in old parts { @reaches(other, first + at) == part.has(other) }
+  claim every id: Id, other: Name<K> {
+    if succeeds and (old self).picks(name, id) and (old self).reaches(other.raw, id) {
+      (any part in old parts { part.has(other.raw) })
+        and every at, part in old parts { @reaches(other.raw, first + at) == part.has(other.raw) }
     }
   }
 
   // If it went to several parts, it picks no entry, so looking it up is ambiguous.
-  claim every id: Id, other: K {
+  claim every id: Id, other: Name<K> {
     if succeeds
         and (old self).picks(name, id)
-        and (old self).reaches(other, id)
-        and is_dealt_to_several(other, old parts) {
-      not @picks_one(other)
+        and (old self).reaches(other.raw, id)
+        and is_dealt_to_several(other.raw, old parts) {
+      not @picks_one(other.raw)
     }
   }
 
   // No shared name picks a part, even if it's a nickname that was hidden.
-  claim every at in 0..(old parts).size, other: K {
-    if succeeds and is_dealt_to_several(other, old parts) { not @picks(other, first + at) }
+  claim every at in 0..(old parts).size, other: Name<K> {
+    if succeeds and is_dealt_to_several(other.raw, old parts) { not @picks(other.raw, first + at) }
   }
 
   // No other entry loses an exclusive name.
   claim every id, held in old @by_id {
-    every other: K {
-      if held.owns(other) and not (old self).picks(name, id) { @owners.get(other) == id }
+    every other: Name<K> {
+      if held.owns(other.raw) and not (old self).picks(name, id) { @owners.get(other.raw) == id }
     }
   }
 
@@ -73,17 +73,21 @@ pub fn AliasMap.split(edit self, name: K, take parts: List<Part<K, V>>) -> ignor
 
   whole = @take_out(id)
   @add_parts(whole, shared, parts)
-  prove every other: K {
-    if (old self).reaches(other, id) and not whole.owns(other) { not @owners.has(other) }
+  prove every other: Name<K> {
+    if (old self).reaches(other.raw, id) and not whole.owns(other.raw) {
+      not @owners.has(other.raw)
+    }
   }
 
   // No part owns a shared name. So if it reaches one, it also reaches the two that share it.
-  prove every at in 0..(old parts).size, other: K {
-    if is_dealt_to_several(other, old parts) { not @by_id[first + at].owns(other) }
+  prove every at in 0..(old parts).size, other: Name<K> {
+    if is_dealt_to_several(other.raw, old parts) { not @by_id[first + at].owns(other.raw) }
   }
 
-  prove every other: K {
-    if is_dealt_to_several(other, old parts) and not @owners.has(other) { not @picks_one(other) }
+  prove every other: Name<K> {
+    if is_dealt_to_several(other.raw, old parts) and not @owners.has(other.raw) {
+      not @picks_one(other.raw)
+    }
   }
 
   whole
@@ -96,26 +100,26 @@ data Dealt<K: Key + Copy + Owned> { keys: Set<K>, listed: Set<K>, shared: Set<K>
 fn Dealt.has(self, name: K) -> Bool { @keys.has(name) or @listed.has(name) }
 
 fn Dealt.add<K: Key + Copy + Owned, V: Owned>(edit self, whole: Entry<K, V>, part: Part<K, V>) {
-  claim every name: K {
-    @keys.has(name) == ((old @keys).has(name) or name == part.key)
+  claim every name: Name<K> {
+    @keys.has(name.raw) == ((old @keys).has(name.raw) or name.raw == part.key)
   }
 
-  claim every name: K {
-    @listed.has(name) == ((old @listed).has(name) or part.names.has(name))
+  claim every name: Name<K> {
+    @listed.has(name.raw) == ((old @listed).has(name.raw) or part.names.has(name.raw))
   }
 
-  claim every name: K {
-    @shared.has(name)
-      == ((old @shared).has(name)
-        or (part.names.has(name) and (old @listed).has(name) and whole.owns(name)))
+  claim every name: Name<K> {
+    @shared.has(name.raw)
+      == ((old @shared).has(name.raw)
+        or (part.names.has(name.raw) and (old @listed).has(name.raw) and whole.owns(name.raw)))
   }
 
   // This comes first, so that a name isn't shared just because one part lists it twice.
   for at, name in part.names {
-    invariant every other: K {
-      @shared.has(other)
-        == ((old @shared).has(other)
-          or (part.names[..at].has(other) and @listed.has(other) and whole.owns(other)))
+    invariant every other: Name<K> {
+      @shared.has(other.raw)
+        == ((old @shared).has(other.raw)
+          or (part.names[..at].has(other.raw) and @listed.has(other.raw) and whole.owns(other.raw)))
     }
 
     if @listed.has(name) and whole.owns(name) { @shared.add(name) }
@@ -130,23 +134,24 @@ fn AliasMap.check_deal(self, whole: Entry<K, V>, parts: [Part<K, V>]) -> Set<K> 
   claim succeeds == @is_fair_deal(whole, parts)
   claim if fails refusal { @is_fault_of_deal(whole, parts, refusal) }
   claim if succeeds {
-    every name: K {
-      result.has(name) == (whole.owns(name) and is_dealt_to_several(name, parts))
+    every name: Name<K> {
+      result.has(name.raw) == (whole.owns(name.raw) and is_dealt_to_several(name.raw, parts))
     }
   }
 
   var dealt = Dealt<K> { keys: Set(), listed: Set(), shared: Set() }
   for at, part in parts {
-    invariant every name: K {
-      dealt.keys.has(name) == any i in 0..at { parts[i].key == name }
+    invariant every name: Name<K> {
+      dealt.keys.has(name.raw) == any i in 0..at { parts[i].key == name.raw }
     }
 
-    invariant every name: K {
-      dealt.listed.has(name) == any i in 0..at { parts[i].names.has(name) }
+    invariant every name: Name<K> {
+      dealt.listed.has(name.raw) == any i in 0..at { parts[i].names.has(name.raw) }
     }
 
-    invariant every name: K {
-      dealt.shared.has(name) == (whole.owns(name) and is_dealt_to_several(name, parts[..at]))
+    invariant every name: Name<K> {
+      dealt.shared.has(name.raw)
+        == (whole.owns(name.raw) and is_dealt_to_several(name.raw, parts[..at]))
     }
 
     invariant every i in 0..at { @is_fair_part(whole, parts[i]) }
@@ -157,8 +162,8 @@ fn AliasMap.check_deal(self, whole: Entry<K, V>, parts: [Part<K, V>]) -> Set<K> 
   }
 
   // An importer's release needs this step for some types of name.
-  prove every name: K {
-    dealt.has(name) == any part in parts { part.has(name) }
+  prove every name: Name<K> {
+    dealt.has(name.raw) == any part in parts { part.has(name.raw) }
   }
 
   check_all_dealt(whole, dealt)
@@ -168,7 +173,7 @@ fn AliasMap.check_deal(self, whole: Entry<K, V>, parts: [Part<K, V>]) -> Set<K> 
 fn check_all_dealt<K: Key + Copy + Owned, V: Owned>(whole: Entry<K, V>, dealt: Dealt<K>)
     fails Refusal<K> {
   claim if succeeds {
-    every name: K { whole.role_of(name) is none or dealt.has(name) }
+    every name: Name<K> { whole.role_of(name.raw) is none or dealt.has(name.raw) }
   }
 
   claim if fails refusal {
@@ -232,15 +237,19 @@ fn AliasMap.add_parts(edit self, whole: Entry<K, V>, shared: Set<K>, take parts:
   }
 
   proved require shares_no_key(parts)
-  proved require every name: K {
-    shared.has(name) == (is_exclusive(whole, name) and is_dealt_to_several(name, parts))
+  proved require every name: Name<K> {
+    shared.has(name.raw) == (is_exclusive(whole, name.raw) and is_dealt_to_several(name.raw, parts))
   }
 
-  proved require every name: K { not (is_exclusive(whole, name) and @owners.has(name)) }
+  proved require every name: Name<K> {
+    not (is_exclusive(whole, name.raw) and @owners.has(name.raw))
+  }
+
   spec first = old @next_id
-  claim every name: K {
-    if @owners.has(name) {
-      (old @owners).has(name) or any part in old parts { part.owns(name, whole, shared.has(name)) }
+  claim every name: Name<K> {
+    if @owners.has(name.raw) {
+      (old @owners).has(name.raw)
+        or any part in old parts { part.owns(name.raw, whole, shared.has(name.raw)) }
     }
   }
 
@@ -253,9 +262,9 @@ fn AliasMap.add_parts(edit self, whole: Entry<K, V>, shared: Set<K>, take parts:
   for at, part in take parts {
     invariant @next_id == first + at
     invariant every i in 0..at { @has_part(first + i, (old parts)[i], whole, old parts) }
-    invariant every name: K {
-      if @owners.has(name) and not (old @owners).has(name) {
-        any i in 0..at { (old parts)[i].owns(name, whole, shared.has(name)) }
+    invariant every name: Name<K> {
+      if @owners.has(name.raw) and not (old @owners).has(name.raw) {
+        any i in 0..at { (old parts)[i].owns(name.raw, whole, shared.has(name.raw)) }
       }
     }
 
@@ -264,19 +273,19 @@ fn AliasMap.add_parts(edit self, whole: Entry<K, V>, shared: Set<K>, take parts:
 }
 
 fn AliasMap.add_part(edit self, whole: Entry<K, V>, shared: Set<K>, take part: Part<K, V>) {
-  proved require every name: K {
-    not (part.owns(name, whole, shared.has(name)) and @owners.has(name))
+  proved require every name: Name<K> {
+    not (part.owns(name.raw, whole, shared.has(name.raw)) and @owners.has(name.raw))
   }
 
   claim @by_id.has(old @next_id) and identical(@by_id[old @next_id].value, (old part).value)
-  claim every name: K {
-    @role(old @next_id, name) == (old part).role_of(name, whole, shared.has(name))
+  claim every name: Name<K> {
+    @role(old @next_id, name.raw) == (old part).role_of(name.raw, whole, shared.has(name.raw))
   }
 
   claim @is_same_but(old self, old @next_id) and @next_id == old @next_id + 1
-  claim every name: K {
-    if @owners.has(name) {
-      (old @owners).has(name) or (old part).owns(name, whole, shared.has(name))
+  claim every name: Name<K> {
+    if @owners.has(name.raw) {
+      (old @owners).has(name.raw) or (old part).owns(name.raw, whole, shared.has(name.raw))
     }
   }
 
@@ -286,24 +295,24 @@ fn AliasMap.add_part(edit self, whole: Entry<K, V>, shared: Set<K>, take part: P
   for at, name in names {
     invariant @is_same_but(old self, id) and @next_id == id + 1
     invariant @by_id.has(id) and identical(@by_id[id].value, before.value)
-    invariant every other: K {
-      @role(id, other)
-        == if other == key or names[..at].has(other) {
-          before.role_of(other, whole, shared.has(other))
+    invariant every other: Name<K> {
+      @role(id, other.raw)
+        == if other.raw == key or names[..at].has(other.raw) {
+          before.role_of(other.raw, whole, shared.has(other.raw))
         } else {
           none
         }
     }
 
-    invariant every other: K {
-      if @owners.has(other) {
-        (old @owners).has(other) or before.owns(other, whole, shared.has(other))
+    invariant every other: Name<K> {
+      if @owners.has(other.raw) {
+        (old @owners).has(other.raw) or before.owns(other.raw, whole, shared.has(other.raw))
       }
     }
 
     // Without this step, an importer's release needs a long search.
-    prove every other: K {
-      names[..at + 1].has(other) == (other == name or names[..at].has(other))
+    prove every other: Name<K> {
+      names[..at + 1].has(other.raw) == (other.raw == name or names[..at].has(other.raw))
     }
 
     if whole.owns(name) and not shared.has(name) {

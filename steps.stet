@@ -8,8 +8,8 @@ fn AliasMap.add_entry(edit self, key: K, take value: V) -> Id {
   proved require not @owners.has(key)
   claim result == old @next_id and @next_id == result + 1 and @is_same_but(old self, result)
   claim @by_id.has(result) and identical(@by_id[result].value, old value)
-  claim every name: K {
-    @role(result, name) == if name == key { :key } else { none }
+  claim every name: Name<K> {
+    @role(result, name.raw) == if name.raw == key { :key } else { none }
   }
 
   id = @next_id
@@ -28,14 +28,18 @@ fn AliasMap.out_of_ids(self) -> never {
 
 fn AliasMap.give_alias(edit self, id: Id, alias: K) {
   proved require @by_id.has(id) and (not @owners.has(alias) or @owners[alias] == id)
-  claim every name: K {
-    @owners.has(name) == (name == alias or (old @owners).has(name))
+  claim every name: Name<K> {
+    @owners.has(name.raw) == (name.raw == alias or (old @owners).has(name.raw))
   }
 
   claim @changes_only_names_of(old self, id)
-  claim every name: K {
-    @role(id, name)
-      == if name == alias and name != @by_id[id].key { :alias } else { (old self).role(id, name) }
+  claim every name: Name<K> {
+    @role(id, name.raw)
+      == if name.raw == alias and name.raw != @by_id[id].key {
+        :alias
+      } else {
+        (old self).role(id, name.raw)
+      }
   }
 
   @by_id[id].add_alias(alias)
@@ -46,12 +50,12 @@ fn AliasMap.give_alias(edit self, id: Id, alias: K) {
 fn AliasMap.give_nickname(edit self, id: Id, nickname: K) {
   proved require @by_id.has(id)
   claim @changes_only_names_of(old self, id)
-  claim every name: K {
-    @role(id, name)
-      == if name == nickname and (old self).role(id, name) is none {
+  claim every name: Name<K> {
+    @role(id, name.raw)
+      == if name.raw == nickname and (old self).role(id, name.raw) is none {
         :nickname
       } else {
-        (old self).role(id, name)
+        (old self).role(id, name.raw)
       }
   }
 
@@ -60,27 +64,29 @@ fn AliasMap.give_nickname(edit self, id: Id, nickname: K) {
 
 fn AliasMap.give_aliases(edit self, id: Id, aliases: Set<K>) {
   proved require @by_id.has(id) and every alias in aliases { not @owners.has(alias) }
-  claim every name: K {
-    @owners.has(name) == (aliases.has(name) or (old @owners).has(name))
+  claim every name: Name<K> {
+    @owners.has(name.raw) == (aliases.has(name.raw) or (old @owners).has(name.raw))
   }
 
   claim @changes_only_names_of(old self, id)
-  claim every name: K {
-    @role(id, name) == if aliases.has(name) { :alias } else { (old self).role(id, name) }
+  claim every name: Name<K> {
+    @role(id, name.raw)
+      == if aliases.has(name.raw) { :alias } else { (old self).role(id, name.raw) }
   }
 
   for alias in aliases {
-    invariant every name: K {
-      @owners.has(name) == ((aliases.has(name) and not _rest.has(name)) or (old @owners).has(name))
+    invariant every name: Name<K> {
+      @owners.has(name.raw)
+        == ((aliases.has(name.raw) and not _rest.has(name.raw)) or (old @owners).has(name.raw))
     }
 
     invariant @changes_only_names_of(old self, id)
-    invariant every name: K {
-      @role(id, name)
-        == if aliases.has(name) and not _rest.has(name) {
+    invariant every name: Name<K> {
+      @role(id, name.raw)
+        == if aliases.has(name.raw) and not _rest.has(name.raw) {
           :alias
         } else {
-          (old self).role(id, name)
+          (old self).role(id, name.raw)
         }
     }
 
@@ -92,23 +98,25 @@ fn AliasMap.give_nicknames(edit self, id: Id, names: Set<K>) {
   proved require @by_id.has(id)
   claim identical(@owners, old @owners)
   claim @changes_only_names_of(old self, id)
-  claim every name: K {
-    @role(id, name)
-      == if names.has(name) and (old self).role(id, name) is none {
+  claim every name: Name<K> {
+    @role(id, name.raw)
+      == if names.has(name.raw) and (old self).role(id, name.raw) is none {
         :nickname
       } else {
-        (old self).role(id, name)
+        (old self).role(id, name.raw)
       }
   }
 
   for nickname in names {
-    invariant every name: K {
-      @role(id, name)
-        == if names.has(name) and not _rest.has(name) and (old self).role(id, name) is none {
-          :nickname
-        } else {
-          (old self).role(id, name)
-        }
+    invariant every name: Name<K> {
+      @role(id, name.raw)
+        == if names.has(name.raw)
+            and not _rest.has(name.raw)
+            and (old self).role(id, name.raw) is none {
+              :nickname
+            } else {
+              (old self).role(id, name.raw)
+            }
     }
 
     @give_nickname(id, nickname)
@@ -119,8 +127,8 @@ fn AliasMap.take_out(edit self, id: Id) -> Entry<K, V> {
   proved require @by_id.has(id)
   claim identical(result, (old @by_id)[id])
   claim not @by_id.has(id) and @is_same_but(old self, id) and @next_id == old @next_id
-  claim every name: K {
-    @owners.has(name) == ((old @owners).has(name) and not result.owns(name))
+  claim every name: Name<K> {
+    @owners.has(name.raw) == ((old @owners).has(name.raw) and not result.owns(name.raw))
   }
 
   removed = @by_id.swap_remove(id) else never
@@ -136,12 +144,12 @@ fn AliasMap.absorb(edit self, kept: Id, absorbed: Id) -> V {
   claim @is_merge_of(old self, kept, absorbed) and @next_id == old @next_id
   claim identical(result, (old @by_id)[absorbed].value)
   claim identical(@by_id[kept].value, (old @by_id)[kept].value)
-  claim every name: K { @owners.has(name) == (old @owners).has(name) }
+  claim every name: Name<K> { @owners.has(name.raw) == (old @owners).has(name.raw) }
 
   removed = @take_out(absorbed)
   @give_alias(kept, removed.key)
-  prove every name: K {
-    if removed.aliases.has(name) { not @owners.has(name) }
+  prove every name: Name<K> {
+    if removed.aliases.has(name.raw) { not @owners.has(name.raw) }
   }
 
   @give_aliases(kept, removed.aliases)
@@ -150,9 +158,20 @@ fn AliasMap.absorb(edit self, kept: Id, absorbed: Id) -> V {
 }
 
 fn remove_keys<K: Key + Copy + Owned>(edit owners: Map<K, Id>, names: Set<K>) {
-  claim every name: K {
-    owners.get(name) == if names.has(name) { none } else { (old owners).get(name) }
+  claim every name: Name<K> {
+    owners.get(name.raw) == if names.has(name.raw) { none } else { (old owners).get(name.raw) }
   }
 
-  for name in names { owners.swap_remove(name) }
+  for name in names {
+    invariant every other: Name<K> {
+      owners.get(other.raw)
+        == if names.has(other.raw) and not _rest.has(other.raw) {
+          none
+        } else {
+          (old owners).get(other.raw)
+        }
+    }
+
+    owners.swap_remove(name)
+  }
 }

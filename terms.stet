@@ -87,7 +87,9 @@ spec fn AliasMap.changes_only_names_of(self, before: AliasMap<K, V>, id: Id) -> 
 spec fn AliasMap.changes_only_name(self, before: AliasMap<K, V>, id: Id, name: K) -> Bool {
   @changes_only_names_of(before, id)
     and @by_id[id].key == before.by_id[id].key
-    and every other: K { other == name or @role(id, other) == before.role(id, other) }
+    and every other: Name<K> {
+      other.raw == name or @role(id, other.raw) == before.role(id, other.raw)
+    }
 }
 
 // Whether the entry that a name picked now has this value, and nothing else has changed.
@@ -102,7 +104,7 @@ internal spec fn AliasMap.changes_only_value(
       @is_same_but(before, id)
         and @by_id.has(id)
         and identical(@by_id[id].value, value)
-        and every other: K { @role(id, other) == before.role(id, other) }
+        and every other: Name<K> { @role(id, other.raw) == before.role(id, other.raw) }
     }
   }
 }
@@ -120,8 +122,9 @@ spec fn merged_role(kept: Role?, absorbed: Role?) -> Role? {
 spec fn AliasMap.is_merge_of(self, before: AliasMap<K, V>, kept: Id, absorbed: Id) -> Bool {
   @by_id.has(kept)
     and not @by_id.has(absorbed)
-    and (every name: K {
-      @role(kept, name) == merged_role(before.role(kept, name), before.role(absorbed, name))
+    and (every name: Name<K> {
+      @role(kept, name.raw)
+        == merged_role(before.role(kept, name.raw), before.role(absorbed, name.raw))
     })
     and every id: Id {
       id == kept or id == absorbed or identical(@by_id.get(id), before.by_id.get(id))
@@ -130,8 +133,9 @@ spec fn AliasMap.is_merge_of(self, before: AliasMap<K, V>, kept: Id, absorbed: I
 
 // Whether each name is the same to each entry in both maps, and leads to the same entries.
 internal spec fn AliasMap.has_same_names_as(self, other: AliasMap<K, V>) -> Bool {
-  every name: K, id: Id {
-    @role(id, name) == other.role(id, name) and @reaches(name, id) == other.reaches(name, id)
+  every name: Name<K>, id: Id {
+    @role(id, name.raw) == other.role(id, name.raw)
+      and @reaches(name.raw, id) == other.reaches(name.raw, id)
   }
 }
 
@@ -153,8 +157,8 @@ internal proof fn AliasMap.merges_alike(
   require @has_merged(before, kept, absorbed), other.has_merged(before, kept, absorbed)
   claim @has_same_names_as(other)
 
-  prove every name: K, id: Id { @role(id, name) == other.role(id, name) }
-  prove every name: K { @owners.has(name) == other.owners.has(name) }
+  prove every name: Name<K>, id: Id { @role(id, name.raw) == other.role(id, name.raw) }
+  prove every name: Name<K> { @owners.has(name.raw) == other.owners.has(name.raw) }
 }
 
 // The parts are new entries, numbered in order.
@@ -197,8 +201,8 @@ spec fn AliasMap.has_part(
   whole: Entry<K, V>,
   parts: [Part<K, V>],
 ) -> Bool {
-  @by_id.has(id) and identical(@by_id[id].value, part.value) and every name: K {
-    @role(id, name) == part.role_of(name, whole, is_dealt_to_several(name, parts))
+  @by_id.has(id) and identical(@by_id[id].value, part.value) and every name: Name<K> {
+    @role(id, name.raw) == part.role_of(name.raw, whole, is_dealt_to_several(name.raw, parts))
   }
 }
 
@@ -212,8 +216,8 @@ spec fn AliasMap.is_fair_part(self, whole: Entry<K, V>, part: Part<K, V>) -> Boo
 // Each part is fair, they have all of the entry's names, and none has another's key.
 spec fn AliasMap.is_fair_deal(self, whole: Entry<K, V>, parts: [Part<K, V>]) -> Bool {
   (every part in parts { @is_fair_part(whole, part) })
-    and (every name: K {
-      whole.role_of(name) is none or any part in parts { part.has(name) }
+    and (every name: Name<K> {
+      whole.role_of(name.raw) is none or any part in parts { part.has(name.raw) }
     })
     and shares_no_key(parts)
 }
