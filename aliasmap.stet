@@ -20,28 +20,38 @@ pub type AliasMap<K: Key + Copy + Owned, V: Owned> {
   nicknames: NicknameIndex<K>,
   next_id: Id,
 }
-  claim every id, _ in @by_id { id < @next_id }
+  claim are_in_step(@by_id, @owners, @nicknames, @next_id)
   // Only making an entry uses up an id.
   claim every pub method except [insert, load, split, value] { @next_id == old @next_id }
-  // `owners` has each entry's exclusive names, and nothing else.
-  claim every name, id in @owners { @by_id.has(id) and @by_id[id].owns(name) }
-  claim every id, held in @by_id {
-    every name: Name<K> {
-      if held.owns(name.raw) { @owners.get(name.raw) == id }
+
+// The rules that every map keeps. They're one claim, so that `lend` can vouch for them all at once.
+spec fn are_in_step<K: Key + Copy + Owned, V: Owned>(
+  by_id: Map<Id, Entry<K, V>>,
+  owners: Map<K, Id>,
+  nicknames: NicknameIndex<K>,
+  next_id: Id,
+) -> Bool {
+  (every id, _ in by_id { id < next_id })
+    // `owners` has each entry's exclusive names, and nothing else.
+    and (every name, id in owners { by_id.has(id) and by_id[id].owns(name) })
+    and (every id, held in by_id {
+      every name: Name<K> {
+        if held.owns(name.raw) { owners.get(name.raw) == id }
+      }
+    })
+    // `nicknames` has each entry's nicknames, hidden or not, and nothing else.
+    and (every id: Id {
+      every name: Name<K> {
+        nicknames.has(name.raw, id) == (by_id.has(id) and by_id[id].nicknames.has(name.raw))
+      }
+    })
+    // No exclusive name belongs to two entries.
+    and every a: Id, b: Id, name: Name<K> {
+      if by_id.has(a) and by_id.has(b) and by_id[a].owns(name.raw) and by_id[b].owns(name.raw) {
+        a == b
+      }
     }
-  }
-  // `nicknames` has each entry's nicknames, hidden or not, and nothing else.
-  claim every id: Id {
-    every name: Name<K> {
-      @nicknames.has(name.raw, id) == (@by_id.has(id) and @by_id[id].nicknames.has(name.raw))
-    }
-  }
-  // No exclusive name belongs to two entries.
-  claim every a: Id, b: Id, name: Name<K> {
-    if @by_id.has(a) and @by_id.has(b) and @by_id[a].owns(name.raw) and @by_id[b].owns(name.raw) {
-      a == b
-    }
-  }
+}
 
 pub type Lookup<K: Key + Copy + Owned, V: Owned> =
   | found(read Entry<K, V>, Role)
@@ -146,7 +156,7 @@ pub fn AliasMap.lookup(self, name: K) -> Lookup<K, V> {
 }
 
 // Returns the value itself and not a copy, so it can be changed in place.
-pub fn AliasMap.value(self, name: K) -> edit V fails Refusal<K> { @at(@resolve(name)).value }
+pub fn AliasMap.value(self, name: K) -> edit V fails Refusal<K> { @at(@lend(name)).value }
 
 // Returns every entry, in no particular order. They're borrowed and not copied.
 pub fn AliasMap.entries(self) -> List<read Entry<K, V>> {
@@ -429,6 +439,19 @@ fn AliasMap.resolve_two(self, kept: K, absorbed: K) -> (Id, Id) fails Refusal<K>
   other = @resolve(absorbed)
   if id == other { fail :same_entry(@at(id).key) }
   (id, other)
+}
+
+// Resolves a name for `value`, which can't have claims. An importer that writes to the value has to
+// prove the map's rules again, in the middle of its own function. Given the last claim here, it
+// only has to see that no name has changed.
+fn AliasMap.lend(self, name: K) -> Id fails Refusal<K> {
+  claim if succeeds { @picks(name, result) } else { not @picks_one(name) }
+  claim if fails refusal { @cannot_pick(name, refusal) }
+  claim every changed: Map<Id, Entry<K, V>> {
+    if have_same_names(@by_id, changed) { are_in_step(changed, @owners, @nicknames, @next_id) }
+  }
+
+  @resolve(name)
 }
 
 // Returns the one entry that a name reaches, by the same rule as `lookup`.

@@ -109,6 +109,19 @@ internal spec fn AliasMap.changes_only_value(
   }
 }
 
+// Whether two tables of entries differ in nothing but their values.
+spec fn have_same_names<K: Key + Copy + Owned, V: Owned>(
+  a: Map<Id, Entry<K, V>>,
+  b: Map<Id, Entry<K, V>>,
+) -> Bool {
+  a.size == b.size and every i in 0..a.size {
+    a.key_at(i) == b.key_at(i)
+      and a.value_at(i).key == b.value_at(i).key
+      and identical(a.value_at(i).aliases, b.value_at(i).aliases)
+      and identical(a.value_at(i).nicknames, b.value_at(i).nicknames)
+  }
+}
+
 // What a name is to a merged entry, given what it was to each of the two.
 spec fn merged_role(kept: Role?, absorbed: Role?) -> Role? {
   match (kept, absorbed) {
