@@ -1,6 +1,8 @@
 // One value and its names. An entry knows nothing of other entries, so the rules that span them are
 // in aliasmap.stet.
 
+import ./name { Name }
+
 // What a name is to an entry. A key or an alias is exclusive: no other entry has it as either.
 pub type Role = key | alias | nickname
 
@@ -38,6 +40,16 @@ pub fn Entry.owns(self, name: K) -> Bool {
 
 // A nickname becomes an alias, and the key stays the key.
 internal fn Entry.add_alias(edit self, name: K) {
+  claim @key == old @key and identical(@value, old @value)
+  claim every other: Name<K> {
+    @aliases.has(other.raw)
+      == ((old @aliases).has(other.raw) or (other.raw == name and name != @key))
+  }
+
+  claim every other: Name<K> {
+    @nicknames.has(other.raw) == ((old @nicknames).has(other.raw) and other.raw != name)
+  }
+
   @nicknames.swap_remove(name)
   if name != @key { @aliases.add(name) }
 }
@@ -57,6 +69,15 @@ internal fn Entry.promote(edit self, name: K) {
 
 // Removes an alias or a nickname. The key is never removed.
 internal fn Entry.remove_name(edit self, name: K) {
+  claim @key == old @key and identical(@value, old @value)
+  claim every other: Name<K> {
+    @aliases.has(other.raw) == ((old @aliases).has(other.raw) and other.raw != name)
+  }
+
+  claim every other: Name<K> {
+    @nicknames.has(other.raw) == ((old @nicknames).has(other.raw) and other.raw != name)
+  }
+
   @aliases.swap_remove(name)
   @nicknames.swap_remove(name)
 }

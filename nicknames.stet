@@ -13,6 +13,7 @@ pub type NicknameIndex<K: Key + Copy + Owned> { sharers: Map<K, Set<Id>> }
 pub fn NicknameIndex.new() -> NicknameIndex<K> { NicknameIndex { sharers: Map() } }
 
 pub spec fn NicknameIndex.has(self, name: K, id: Id) -> Bool {
+  opaque
   @sharers.get(name) is some(ids) and ids.has(id)
 }
 
@@ -30,9 +31,21 @@ pub fn NicknameIndex.sharers_of(self, name: K) -> List<Id> {
   ids.keys().sorted()
 }
 
-pub fn NicknameIndex.add(edit self, name: K, id: Id) { @sharers.get_or_insert(name, Set()).add(id) }
+pub fn NicknameIndex.add(edit self, name: K, id: Id) {
+  claim every each_name: Name<K>, other: Id {
+    @has(each_name.raw, other)
+      == ((old self).has(each_name.raw, other) or (each_name.raw == name and other == id))
+  }
+
+  @sharers.get_or_insert(name, Set()).add(id)
+}
 
 pub fn NicknameIndex.remove(edit self, name: K, id: Id) {
+  claim every each_name: Name<K>, other: Id {
+    @has(each_name.raw, other)
+      == ((old self).has(each_name.raw, other) and not (each_name.raw == name and other == id))
+  }
+
   edit ids = @sharers.get(name) else return
   ids.swap_remove(id)
   if ids.is_empty() { @sharers.swap_remove(name) }

@@ -305,8 +305,8 @@ fn AliasMap.add_part(edit self, whole: Entry<K, V>, shared: Set<K>, take part: P
     }
 
     invariant every other: Name<K> {
-      if @owners.has(other.raw) {
-        (old @owners).has(other.raw) or before.owns(other.raw, whole, shared.has(other.raw))
+      if @owners.has(other.raw) and not (old @owners).has(other.raw) {
+        @owners[other.raw] == id and before.owns(other.raw, whole, shared.has(other.raw))
       }
     }
 

@@ -9,6 +9,11 @@ fn AliasMap.add_entry(edit self, key: K, take value: V) -> Id {
   claim result == old @next_id and @next_id == result + 1 and @is_same_but(old self, result)
   claim @by_id.has(result) and identical(@by_id[result].value, old value)
   claim every name: Name<K> {
+    @owners.get(name.raw)
+      == if name.raw == key { some(result) } else { (old @owners).get(name.raw) }
+  }
+
+  claim every name: Name<K> {
     @role(result, name.raw) == if name.raw == key { :key } else { none }
   }
 
@@ -29,7 +34,7 @@ fn AliasMap.out_of_ids(self) -> never {
 fn AliasMap.give_alias(edit self, id: Id, alias: K) {
   proved require @by_id.has(id) and (not @owners.has(alias) or @owners[alias] == id)
   claim every name: Name<K> {
-    @owners.has(name.raw) == (name.raw == alias or (old @owners).has(name.raw))
+    @owners.get(name.raw) == if name.raw == alias { some(id) } else { (old @owners).get(name.raw) }
   }
 
   claim @changes_only_names_of(old self, id)
@@ -90,6 +95,8 @@ fn AliasMap.give_aliases(edit self, id: Id, aliases: Set<K>) {
         }
     }
 
+    // Without this step, the roles take a long search.
+    prove @owners.has(@by_id[id].key) and alias != @by_id[id].key
     @give_alias(id, alias)
   }
 }
