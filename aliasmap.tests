@@ -491,9 +491,28 @@ test "a refusal says which names it's about" {
     == "meter is a preferred key, so promote another name before removing it"
   expect message(:same_entry("meter")) == "meter can't be merged with itself"
   expect message(:not_dealt("m")) == "the name m wasn't dealt to any part"
-  expect message(:dealt_twice("metre")) == "the exclusive name metre was dealt to two parts"
+  expect message(:dealt_twice("metre"))
+    == `"metre" is a part's key, so it can't go to another part too`
   expect message(:not_exclusive("m")) == "m is only a nickname, so it can't be a part's key"
   expect message(:only_nickname("m", "mile")) == "m is only a nickname of mile"
+}
+
+// Returns why "ton", whose alias is "tn", can't be split into these parts, if it can't.
+fn refusal_of_deal(parts: List<Part<Text, Int>>) -> Refusal<Text>? {
+  var map = AliasMap<Text, Int>.new()
+  map.insert("ton", 907)
+  map.add_alias("ton", "tn")
+  _ = map.split("ton", parts) catch refusal { return refusal }
+  none
+}
+
+test "a split that shares a key is told that it's a key" {
+  expect refusal_of_deal([part("ton", ["tn"]), part("long ton", ["ton"])]) is some(refusal)
+    and refusal == :dealt_twice("ton")
+    and message(refusal) == `"ton" is a part's key, so it can't go to another part too`
+  expect refusal_of_deal([part("short ton", ["ton", "tn"]), part("short ton")]) is some(refusal)
+    and refusal == :dealt_twice("short ton")
+    and message(refusal) == `"short ton" is a part's key, so it can't go to another part too`
 }
 
 // This would run out of time if a change had to visit every entry, or every sharer of a nickname.
