@@ -515,6 +515,28 @@ test "a split that shares a key is told that it's a key" {
     and message(refusal) == `"short ton" is a part's key, so it can't go to another part too`
 }
 
+// A part whose key and names are any of the entry's, or a new name.
+fn each_part() -> Part<Text, Int> {
+  names: List<Text> = ["ton", "tn", "long ton"]
+  part(each(names), names.filter(_ => each(false, true)))
+}
+
+test "a refused split's message names a fault that the deal has, and not something that's allowed" {
+  parts = [each_part(), each_part()]
+  refusal = refusal_of_deal([parts[0], parts[1]]) else return
+  said = message(refusal).replace(`"`, "")
+  expect ["ton", "tn", "long ton"].any(name => {
+    holders = parts.count(dealt => dealt.key == name or dealt.names.has(name))
+    is_key = parts.any(dealt => dealt.key == name)
+    is_listed = parts.any(dealt => dealt.key != name and dealt.names.has(name))
+    (holders == 0 and name != "long ton" and said == "the name {name} wasn't dealt to any part")
+      or (is_listed and name == "long ton" and said == "{name} isn't one of the names of ton")
+      or (is_key
+        and holders == 2
+        and said == "{name} is a part's key, so it can't go to another part too")
+  })
+}
+
 // This would run out of time if a change had to visit every entry, or every sharer of a nickname.
 test "many entries can share a nickname, and be merged, split and removed" {
   count = 50_000
