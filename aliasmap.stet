@@ -86,7 +86,7 @@ Refusal<K: Key + Copy + Owned + Shown> is Shown {
       :ambiguous(name, candidates) => "the name {name} could mean any of {candidates}"
       :taken(name, owner) => "the name {name} already belongs to {owner}"
       :not_dealt(name) => "the name {name} wasn't dealt to any part"
-      :dealt_twice(name) => "the exclusive name {name} was dealt to two parts"
+      :dealt_twice(name) => "{as_listed(name)} is a part's key, so it can't go to another part too"
       :not_exclusive(name) => "{name} is only a nickname, so it can't be a part's key"
       :only_nickname(name, key) => "{name} is only a nickname of {key}"
       :same_entry(key) => "{key} can't be merged with itself"
@@ -96,6 +96,9 @@ Refusal<K: Key + Copy + Owned + Shown> is Shown {
     }
   }
 }
+
+// Shows a name just as a list of names would, so text is in quotes and escaped.
+fn as_listed<K: Copy + Shown>(name: K) -> Text { "{[name]}".trim_prefix("[").trim_suffix("]") }
 
 pub fn AliasMap.new() -> AliasMap<K, V> {
   claim never panics
