@@ -482,19 +482,45 @@ test "a hidden nickname that's dealt to several parts stays hidden" {
 fn message(refusal: Refusal<Text>) -> Text { "{refusal}" }
 
 test "a refusal says which names it's about" {
-  expect message(:unknown("inch")) == "no entry is called inch"
+  expect message(:unknown("inch")) == `no entry is called "inch"`
   expect message(:ambiguous("m", ["meter", "mile"]))
-    == `the name m could mean any of ["meter", "mile"]`
-  expect message(:taken("metre", "meter")) == "the name metre already belongs to meter"
-  expect message(:not_its_name("metre", "mile")) == "metre isn't one of the names of mile"
+    == `the name "m" could mean any of ["meter", "mile"]`
+  expect message(:taken("metre", "meter")) == `the name "metre" already belongs to "meter"`
+  expect message(:not_its_name("metre", "mile")) == `"metre" isn't one of the names of "mile"`
   expect message(:preferred_key("meter"))
-    == "meter is a preferred key, so promote another name before removing it"
-  expect message(:same_entry("meter")) == "meter can't be merged with itself"
-  expect message(:not_dealt("m")) == "the name m wasn't dealt to any part"
+    == `"meter" is a preferred key, so promote another name before removing it`
+  expect message(:same_entry("meter")) == `"meter" can't be merged with itself`
+  expect message(:not_dealt("m")) == `the name "m" wasn't dealt to any part`
   expect message(:dealt_twice("metre"))
     == `"metre" is a part's key, so it can't go to another part too`
-  expect message(:not_exclusive("m")) == "m is only a nickname, so it can't be a part's key"
-  expect message(:only_nickname("m", "mile")) == "m is only a nickname of mile"
+  expect message(:not_exclusive("m")) == `"m" is only a nickname, so it can't be a part's key`
+  expect message(:only_nickname("m", "mile")) == `"m" is only a nickname of "mile"`
+}
+
+test "a refusal shows text in quotes, so that a stray space can be seen" {
+  var map = nicknamed()
+  expect map.remove("meter ") fails refusal and "{refusal}" == `no entry is called "meter "`
+  expect map.insert("metre", 1) fails refusal
+    and "{refusal}" == `the name "metre" already belongs to "meter"`
+  expect map.remove("m") fails refusal
+    and "{refusal}" == `the name "m" could mean any of ["meter", "mile"]`
+}
+
+type Length = meter | mile
+
+fn message_of_second_insert<K: Key + Copy + Owned + Shown>(key: K) -> Text {
+  var map = AliasMap<K, Int>.new()
+  for _ in 0..2 {
+    map.insert(key, 0) catch refusal { return "{refusal}" }
+  }
+
+  "accepted"
+}
+
+test "a refusal adds no quotes to a number or a variant, and leaves a list its brackets" {
+  expect message_of_second_insert(7) == "the name 7 already belongs to 7"
+  expect message_of_second_insert(Length.meter) == "the name meter already belongs to meter"
+  expect message_of_second_insert([[7]]) == "the name [[7]] already belongs to [[7]]"
 }
 
 // Returns why "ton", whose alias is "tn", can't be split into these parts, if it can't.

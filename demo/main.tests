@@ -19,7 +19,7 @@ test "the demo tells its story" {
       onion: 300 g of onion, by its key
       cilantro: not in the pantry
       dhania: 20 g of coriander, by its nickname
-    Refused: the name scallion already belongs to green onion
+    Refused: the name "scallion" already belongs to "green onion"
 
     """
 }

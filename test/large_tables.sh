@@ -52,6 +52,6 @@ diff - "$scratch/printed" <<'END'
 100000 added
 100000 joined their own entries, with 0 shifts
 110000 entries
-200000 contested of 200000: the name key 0 is claimed by rows [0, 100000]
+200000 contested of 200000: the name "key 0" is claimed by rows [0, 100000]
 in time
 END

@@ -127,9 +127,17 @@ test "a refusal has a line for every clash" {
   expect "{refusal}" == """
     row 1 matches each of ["cilantro", "coriander"]
     row 4 matches each of ["eggplant", "cilantro", "scallion"]
-    the name zucchini is claimed by rows [0, 3]
-    the name kothimir is claimed by rows [1, 3]
+    the name "zucchini" is claimed by rows [0, 3]
+    the name "kothimir" is claimed by rows [1, 3]
     """
+}
+
+test "a clash is one line, even if its name is empty or has a line break" {
+  var map = Pantry.new()
+  keys: List<Text> = ["x\ny", "x\ny", "", ""]
+  expect map.load(keys.map(key => row(key, [], [], 0)), (_kept, _taken) => {}) fails refusal
+    and "{refusal}".lines()
+      == [`the name "x\ny" is claimed by rows [0, 1]`, `the name "" is claimed by rows [2, 3]`]
 }
 
 test "rows that bridge the same entries still contest a new name" {
