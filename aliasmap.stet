@@ -81,24 +81,27 @@ pub type Refusal<K: Key + Copy + Owned> =
 
 Refusal<K: Key + Copy + Owned + Shown> is Shown {
   fn text(self) -> Text {
-    match self {
-      :unknown(name) => "no entry is called {name}"
-      :ambiguous(name, candidates) => "the name {name} could mean any of {candidates}"
-      :taken(name, owner) => "the name {name} already belongs to {owner}"
-      :not_dealt(name) => "the name {name} wasn't dealt to any part"
+    on_one_line(match self {
+      :unknown(name) => "no entry is called {as_listed(name)}"
+      :ambiguous(name, candidates) => "the name {as_listed(name)} could mean any of {candidates}"
+      :taken(name, owner) => "the name {as_listed(name)} already belongs to {as_listed(owner)}"
+      :not_dealt(name) => "the name {as_listed(name)} wasn't dealt to any part"
       :dealt_twice(name) => "{as_listed(name)} is a part's key, so it can't go to another part too"
-      :not_exclusive(name) => "{name} is only a nickname, so it can't be a part's key"
-      :only_nickname(name, key) => "{name} is only a nickname of {key}"
-      :same_entry(key) => "{key} can't be merged with itself"
-      :not_its_name(name, key) => "{name} isn't one of the names of {key}"
+      :not_exclusive(name) => "{as_listed(name)} is only a nickname, so it can't be a part's key"
+      :only_nickname(name, key) => "{as_listed(name)} is only a nickname of {as_listed(key)}"
+      :same_entry(key) => "{as_listed(key)} can't be merged with itself"
+      :not_its_name(name, key) => "{as_listed(name)} isn't one of the names of {as_listed(key)}"
       :preferred_key(name) =>
-        "{name} is a preferred key, so promote another name before removing it"
-    }
+        "{as_listed(name)} is a preferred key, so promote another name before removing it"
+    })
   }
 }
 
 // Shows a name just as a list of names would, so text is in quotes and escaped.
 fn as_listed<K: Copy + Shown>(name: K) -> Text { "{[name]}".trim_prefix("[").trim_suffix("]") }
+
+// A list doesn't escape a name whose type chooses its own text, which may hold a line break.
+fn on_one_line(message: Str) -> Text { message.replace("\n", `\n`).replace("\r", `\x0d`) }
 
 pub fn AliasMap.new() -> AliasMap<K, V> {
   claim never panics

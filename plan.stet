@@ -15,10 +15,10 @@ pub data LoadRefusal<K: Key + Copy + Owned> { clashes: List<Clash<K>> }
 
 Clash<K: Key + Copy + Owned + Shown> is Shown {
   fn text(self) -> Text {
-    match self {
+    on_one_line(match self {
       :bridges(row, keys) => "row {row} matches each of {keys}"
-      :contested(name, rows) => "the name {name} is claimed by rows {rows}"
-    }
+      :contested(name, rows) => "the name {as_listed(name)} is claimed by rows {rows}"
+    })
   }
 }
 
