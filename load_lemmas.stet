@@ -12,6 +12,7 @@ proof fn AliasMap.contested_unless_together(
   require @are_joins(rows, joins), are_claimants(name, rows, claiming), not @owners.has(name)
   claim @is_contested(name, rows) == not are_together(claiming, joins)
 
+  // Two rows join one entry just if `joins` says so.
   prove every i in 0..rows.size, j in 0..rows.size {
     @join_alike(rows[i], rows[j]) == (joins[i] is not none and joins[i] == joins[j])
   }
@@ -36,8 +37,6 @@ proof fn AliasMap.no_clash_can_be_placed(self, rows: [Row<K, V>], joins: [Id?]) 
 internal proof fn AliasMap.rows_can_be_loaded(self, rows: [Row<K, V>], empty: AliasMap<K, V>) {
   require @has_rows(rows), empty.is_blank()
   claim empty.can_load(rows) and every row in rows { empty.is_new(row) }
-
-  prove every name: Name<K> { not empty.owners.has(name.raw) }
 }
 
 // A map that's built from another's rows has those rows too.
