@@ -6,7 +6,7 @@ pub module
 part load, load_lemmas, load_terms, plan, rows, shifts, split, steps, terms
 
 import ./entry
-import ./name { Name }
+import ./name { Name, set_finds_alike }
 import ./nicknames { Id, NicknameIndex }
 
 pub type Entry<K: Key + Copy + Owned, V: Owned> = entry.Entry<K, V>

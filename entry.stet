@@ -1,7 +1,7 @@
 // One value and its names. An entry knows nothing of other entries, so the rules that span them are
 // in aliasmap.stet.
 
-import ./name { Name }
+import ./name { Name, set_finds_alike }
 
 // What a name is to an entry. A key or an alias is exclusive: no other entry has it as either.
 pub type Role = key | alias | nickname
@@ -25,6 +25,12 @@ pub fn Entry.role_of(self, name: K) -> Role? {
   claim (result == :key) == (name == @key)
   claim (result == :alias) == @aliases.has(name)
   claim (result == :nickname) == @nicknames.has(name)
+
+  // For a variant of one case.
+  proof {
+    set_finds_alike(@aliases, @key)
+    set_finds_alike(@nicknames, @key)
+  }
 
   if name == @key { return :key }
   if @aliases.has(name) { return :alias }

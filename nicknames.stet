@@ -1,6 +1,6 @@
 // Finds the entries that have a nickname.
 
-import ./name { Name }
+import ./name { Name, map_finds_alike }
 
 // Entries are numbered as they're made, and a number is never used again. The indexes hold these
 // and not keys, so they don't have to change when an entry's key does.
@@ -46,6 +46,7 @@ pub fn NicknameIndex.remove(edit self, name: K, id: Id) {
       == ((old self).has(each_name.raw, other) and not (each_name.raw == name and other == id))
   }
 
+  proof map_finds_alike(@sharers, name)  // For a variant of one case.
   edit ids = @sharers.get(name) else return
   ids.swap_remove(id)
   if ids.is_empty() { @sharers.swap_remove(name) }
@@ -62,6 +63,11 @@ pub fn NicknameIndex.remove_all(edit self, names: Set<K>, id: Id) {
       @has(each_name.raw, other)
         == ((old self).has(each_name.raw, other)
           and not (other == id and names.has(each_name.raw) and not _rest.has(each_name.raw)))
+    }
+
+    // For a variant of one case.
+    prove every other: Name<K> {
+      if other.raw == name { not _rest.without(name).has(other.raw) }
     }
 
     @remove(name, id)

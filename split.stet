@@ -122,11 +122,19 @@ fn Dealt.add<K: Key + Copy + Owned, V: Owned>(edit self, whole: Entry<K, V>, par
           or (part.names[..at].has(other.raw) and @listed.has(other.raw) and whole.owns(other.raw)))
     }
 
+    proof set_finds_alike(@listed, name)  // For a variant of one case.
     if @listed.has(name) and whole.owns(name) { @shared.add(name) }
   }
 
   @keys.add(part.key)
   @listed.extend(part.names)
+
+  // For a variant of one case.
+  proof {
+    set_finds_alike(old @listed, part.key)
+    set_finds_alike(@listed, part.key)
+    prove @listed.has(part.key) == ((old @listed).has(part.key) or part.names.has(part.key))
+  }
 }
 
 // Returns the entry's exclusive names that are dealt to several parts.
@@ -180,6 +188,12 @@ fn check_all_dealt<K: Key + Copy + Owned, V: Owned>(whole: Entry<K, V>, dealt: D
     refusal is :not_dealt(name) and whole.role_of(name) is not none and not dealt.has(name)
   }
 
+  // For a variant of one case.
+  proof {
+    set_finds_alike(dealt.keys, whole.key)
+    set_finds_alike(dealt.listed, whole.key)
+  }
+
   if not dealt.has(whole.key) { fail :not_dealt(whole.key) }
   for alias in whole.aliases {
     if not dealt.has(alias) { fail :not_dealt(alias) }
@@ -219,6 +233,7 @@ fn AliasMap.check_part(self, whole: Entry<K, V>, part: Part<K, V>, dealt: Dealt<
     fail :taken(part.key, @by_id[owner].key)
   }
 
+  proof set_finds_alike(dealt.keys, part.key)  // For a variant of one case.
   if dealt.has(part.key) { fail :dealt_twice(part.key) }
   for name in part.names {
     if name != part.key { check_name(whole, name, dealt) }

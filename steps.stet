@@ -179,6 +179,7 @@ fn remove_keys<K: Key + Copy + Owned>(edit owners: Map<K, Id>, names: Set<K>) {
         }
     }
 
+    proof set_finds_alike(names, name)  // For a variant of one case.
     owners.swap_remove(name)
   }
 }
