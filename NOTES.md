@@ -14,10 +14,13 @@ None.
 8. A load is all or nothing, and the order of its rows never decides which.
 9. After a load, every exclusive name that the map had still leads to the same entry, and all of a row's exclusive names lead to one entry.
 10. A map's rows, loaded into an empty map, answer every lookup as that map did.
+11. A program whose names are a variant of up to sixty cases can be released, whichever calls it makes, even if its own proofs rely on what `lookup` promises.
+12. Whatever text a name holds, a refusal's message is one line, and a refused load's has one line for each clash.
 
 ## Other rules
 - Names are compared exactly. A caller who wants "Meter" to find "meter" folds the case first.
 - A name has one role in an entry. If it would get two, by an addition, a merge or a load, the stronger stays: key, then alias, then nickname.
+- A list doesn't escape a name whose type chooses its own text. So a message escapes any line feed or carriage return that's left, as `\n` or `\x0d`, and adds no quotes (rule 12). Unicode's other separators, such as U+2028, are shown as they are, as in a list.
 - Adding a name that the entry already has is not an error, and nor is listing a name twice in one part of a split. Inserting a key that's in use is.
 - If a call could be refused for several reasons, a name that doesn't pick an entry comes first, and `kept` before `absorbed`. A deal with several faults is refused for any one of them.
 - A name may be one entry's exclusive name and another's nickname. The nickname is hidden, with no warning, and works again once the exclusive name is gone. That includes a part's new key.

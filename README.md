@@ -53,6 +53,8 @@ That prints `meter is 1000 mm, by its alias`, `meter or mile`, `no such unit`, `
 ## The calls
 A name can be any type that a Map's key can, as long as it owns its data, so use Text and not Str. Each call that picks an entry accepts any name that reaches just one, and otherwise fails with `:unknown` or `:ambiguous`. Only `remove` asks for an exclusive name. The failures are the cases of `Refusal`, or for a table a `LoadRefusal`, and a call that fails changes nothing in the map. A refused `insert`, `split` or `load` drops the values that it was given, which matters if they can't be copied.
 
+A `Refusal`'s message is one line, as is each clash's. It shows each name as a list would, so text is in quotes and escaped: `the name "metre" already belongs to "meter"`.
+
 | Call | What it does |
 |-|-|
 | `lookup(name)` | Gives `:found(entry, role)`, `:ambiguous(entries)` or `:missing`. The role is `:key`, `:alias` or `:nickname`, and candidates come oldest first. An entry has `key`, `aliases`, `nicknames` and `value`. |
@@ -134,9 +136,22 @@ A name *reaches* the entries that a lookup of it gives, and *picks* an entry if 
 ### If your code has a `must` line
 `must only panic explicitly` accepts every call. `must not panic` accepts `lookup`, `size`, `entries` and `into_rows`, but not `value`, `preview` or a call that changes the map, since their code has a `panic` in it.
 
-Calling `lookup` under `must not panic` makes your release prove this package's rules again, for your own types. That can take a few minutes, and can fail. It's known to fail if the program splits an entry and its names are a variant such as `a | b | c | d | e | f` (see REVIEWS.md).
+### When your release proves these rules again
+A release only proves this package's rules if one of your own proofs relies on them. It then proves them for your types of name and value, and for each call that your program makes. Any of these is enough:
+- A claim of your own that needs what a call promises, such as that a lookup never gives exactly one candidate.
+- A guard that needs such a promise, under either `must` line. Reading `candidates[1]` of an ambiguous lookup is one.
+- Calling `lookup` under `must not panic`.
+
+That adds about 25 to 40 seconds on four cores, or two minutes of processor time. Later releases on that machine reuse the proofs.
+
+It's known to work, whichever calls you make, if your names are a variant of up to sixty cases. A program that makes every call is released with each number of cases from 1 to 60. It has also been released with Text, Int, u8, Char, a ranged Int, a tuple, a record, a table, variants of 64 and 200 cases, and variants whose cases hold a Text or an Int.
+
+No type is sure to work, since the prover's search has a limit. If a release says that a claim in deps/local.aliasmap isn't proved, you can do one of these:
+- If it says that one of your functions couldn't be proved to preserve the claim, move that function's write through `value` into a small function of its own.
+- Give the map names of a type that's known to work, such as `Int(unit)` or a Text.
+- Stop relying on the rules, and the release won't prove them. Make your claim a `tested claim`, match `:ambiguous([first, second, ..])` in place of an index, and call `lookup` under `must only panic explicitly` in place of `must not panic`. The calls behave just as before.
 
 ## What's only tested
 Of a load: which shifts it reports and their order, that its clashes come once each and in the order above, and that `fold` is called once for each joining row, in table order, with its result stored. These are compared with a plain model, on random tables and on every table of two short rows for a sample map. That the three table calls copy no value is tested with values that can't be copied. test/large_tables.sh loads 400,000 rows in large tables and 10,000 one at a time, in under three seconds.
 
-The wording of each refusal's message, and that the calls stay quick with 50,000 entries or names, if the values are Ints, or lists that are merged in place. test/large_split.sh shares two names between 50,000 parts, in under a second. That `merge_in_place` copies neither value isn't a claim: it's tested with values that the compiler refuses to copy. The tests also compare the package with a plain list of entries, on random runs of every operation, on every two-way split of two sample entries, with old keys and new, and on the three-way splits of another. The scripts in test/ add the package to new projects, and release and run them. One is the example above. Another makes every call, with its own name type, values that can't be copied and both `must` lines.
+The wording of each refusal's message, that it's one line whatever its names hold, and that the calls stay quick with 50,000 entries or names, if the values are Ints, or lists that are merged in place. test/large_split.sh shares two names between 50,000 parts, in under a second. That `merge_in_place` copies neither value isn't a claim: it's tested with values that the compiler refuses to copy. The tests also compare the package with a plain list of entries, on random runs of every operation, on every two-way split of two sample entries, with old keys and new, and on the three-way splits of another. The scripts in test/ add the package to new projects, and release and run them. One is the example above. Another makes every call, with its own name type, values that can't be copied and both `must` lines. test/every_call.sh makes every call with a variant of sixty cases. slow/every_variant.sh does so for each number of cases up to sixty, and takes about 40 minutes, so the gate leaves it out.
