@@ -1,10 +1,10 @@
 #!/bin/sh
-# A program whose names are a variant can be released, whichever calls it makes and however it
-# relies on `lookup`. The arguments are the numbers of cases to try.
-. test/helpers/variant_importer.sh
+# Releases a program whose names are a variant, and that makes every call and relies on `lookup` in
+# every way. The arguments are the numbers of cases to try, and the gate tries sixty.
+. test/helpers/importer.sh
 
 for cases in ${*:-60}; do
-  new_importer "$cases"
+  new_variant_importer "$cases"
   cat > src/describe.stet <<'END'
 must not panic
 

@@ -1,14 +1,8 @@
 #!/bin/sh
 # Times a split into many parts that share the old names, in a released program.
-set -eu
-package=$PWD
-scratch=$(mktemp -d)
-trap 'rm -rf "$scratch"' EXIT
+. test/helpers/importer.sh
 
-stet new "$scratch/split" tool empty
-cd "$scratch/split"
-stet add "$package" local/aliasmap
-
+new_importer
 cat > src/main.stet <<'END'
 import local/aliasmap { AliasMap, Part }
 
@@ -36,11 +30,8 @@ fn main() {
 }
 END
 
-stet release
-out/main > "$scratch/printed"
-diff - "$scratch/printed" <<'END'
-50000 entries
-unit could mean any part, in order
-u could mean any part, in order
-in time
-END
+expect_release \
+  '50000 entries' \
+  'unit could mean any part, in order' \
+  'u could mean any part, in order' \
+  'in time'

@@ -1,14 +1,8 @@
 #!/bin/sh
 # Times large loads in a released program, since a test's clock is simulated.
-set -eu
-package=$PWD
-scratch=$(mktemp -d)
-trap 'rm -rf "$scratch"' EXIT
+. test/helpers/importer.sh
 
-stet new "$scratch/tables" tool empty
-cd "$scratch/tables"
-stet add "$package" local/aliasmap
-
+new_importer
 cat > src/main.stet <<'END'
 import local/aliasmap { AliasMap, Row }
 
@@ -46,12 +40,9 @@ fn main() {
 }
 END
 
-stet release
-out/main > "$scratch/printed"
-diff - "$scratch/printed" <<'END'
-100000 added
-100000 joined their own entries, with 0 shifts
-110000 entries
-200000 contested of 200000: the name "key 0" is claimed by rows [0, 100000]
-in time
-END
+expect_release \
+  '100000 added' \
+  '100000 joined their own entries, with 0 shifts' \
+  '110000 entries' \
+  '200000 contested of 200000: the name "key 0" is claimed by rows [0, 100000]' \
+  'in time'

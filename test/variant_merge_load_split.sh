@@ -1,8 +1,9 @@
 #!/bin/sh
-# A program with sixty names that merges, loads and splits can be released.
-. test/helpers/variant_importer.sh
+# Releases a program with sixty names that makes both merges, a load and a split, and has no `must`
+# line. This program once failed, since the steps that give an entry its names couldn't be proved.
+. test/helpers/importer.sh
 
-new_importer 60
+new_variant_importer 60
 cat > src/main.stet <<'END'
 import local/aliasmap { AliasMap, Part, Row }
 

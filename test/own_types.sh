@@ -1,14 +1,10 @@
 #!/bin/sh
-# Releases a new project that makes every call with types of its own. A release checks generic code
-# again for each importer, so it can fail while the package's proof and the importer's both pass.
-set -eu
-package=$PWD
-scratch=$(mktemp -d)
-trap 'rm -rf "$scratch"' EXIT
+# Releases a program that makes every call, with names that hold values and with values that can't
+# be copied. A release checks generic code again for each importer, so it can fail while the
+# package's proof and the importer's both pass.
+. test/helpers/importer.sh
 
-stet new "$scratch/importer" tool empty
-cd "$scratch/importer"
-stet add "$package" local/aliasmap
+new_importer
 
 # This `must` line needs the package's claims, so the release has to prove those for these types.
 cat > src/stock.stet <<'END'
@@ -90,16 +86,13 @@ fn main() {
 END
 
 stet prove --thorough
-stet release
-out/main > "$scratch/printed"
-diff - "$scratch/printed" <<'END'
-12 g by its alias
-30 g by its alias
-only a nickname
-8 g removed
-1 left: [4]
-as previewed: true
-50 g by its key
-60 g by its nickname
-shared by [20, 40]
-END
+expect_release \
+  '12 g by its alias' \
+  '30 g by its alias' \
+  'only a nickname' \
+  '8 g removed' \
+  '1 left: [4]' \
+  'as previewed: true' \
+  '50 g by its key' \
+  '60 g by its nickname' \
+  'shared by [20, 40]'

@@ -1,6 +1,7 @@
 #!/bin/sh
-# A program that splits can be released, in each of the ways that it may rely on `lookup`.
-. test/helpers/variant_importer.sh
+# Releases a program with ten names that only inserts and splits, once for each way that it may rely
+# on `lookup`. Each of the three once failed.
+. test/helpers/importer.sh
 
 # $1 is a `must` line, or nothing.
 write_main() {
@@ -24,11 +25,13 @@ fn main() {
 END
 }
 
-new_importer 10
+# By a claim of its own, which is in the helper's src/choices.stet.
+new_variant_importer 10
 write_main ''
 expect_release 2
 
-new_importer 10
+# By a guard that a `must` line needs to have proved.
+new_variant_importer 10
 write_main 'must only panic explicitly'
 cat > src/choices.stet <<'END'
 import local/aliasmap { AliasMap }
@@ -41,7 +44,8 @@ pub fn choices(map: AliasMap<Unit, Int>, name: Unit) -> Bool {
 END
 expect_release true
 
-new_importer 10
+# By calling it under `must not panic`.
+new_variant_importer 10
 write_main ''
 cat > src/choices.stet <<'END'
 must not panic

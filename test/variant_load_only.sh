@@ -1,8 +1,9 @@
 #!/bin/sh
-# A program with twenty names that loads a row can be released.
-. test/helpers/variant_importer.sh
+# Releases a program with twenty names that only inserts and loads. It once failed, since a lemma
+# about tables ran out of steps.
+. test/helpers/importer.sh
 
-new_importer 20
+new_variant_importer 20
 cat > src/main.stet <<'END'
 import local/aliasmap { AliasMap, Row }
 
