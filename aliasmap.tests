@@ -1,26 +1,11 @@
-fn units() -> AliasMap<Text, Int> {
-  var map = AliasMap<Text, Int>.new()
-  map.insert("meter", 1000)
-  map.add_alias("meter", "metre")
-  map.insert("mile", 1_609_344)
-  map
-}
-
-// Describes a lookup in a few words, such as "meter by alias".
-fn AliasMap.describe<K: Key + Copy + Owned + Shown, V: Owned>(self, name: K) -> Text {
-  match @lookup(name) {
-    :found(found, role) => "{found.key} by {role.name}"
-    :ambiguous(candidates) => candidates.map(candidate => "{candidate.key}").join(" or ")
-    :missing => "missing"
-  }
-}
+import ./tests/helpers { Jar, describe, nicknamed, part, units }
 
 test "a lookup gives the entry and how it was reached" {
   map = units()
   expect map.size() == 2
-  expect map.describe("meter") == "meter by key"
-  expect map.describe("metre") == "meter by alias"
-  expect map.describe("inch") == "missing"
+  expect describe(map, "meter") == "meter by key"
+  expect describe(map, "metre") == "meter by alias"
+  expect describe(map, "inch") == "missing"
 }
 
 test "a value that's changed by one name is changed for all of them" {
@@ -46,19 +31,10 @@ test "an alias that the entry already owns changes nothing" {
   expect map == units()
 }
 
-// The units, with "m" as a nickname of both.
-fn nicknamed() -> AliasMap<Text, Int> {
-  var map = units()
-  map.add_nickname("mile", "m")
-  map.add_nickname("meter", "m")
-  map.add_nickname("mile", "mi")
-  map
-}
-
 test "a nickname gives its one entry, or else all the candidates, oldest first" {
   map = nicknamed()
-  expect map.describe("mi") == "mile by nickname"
-  expect map.describe("m") == "meter or mile"
+  expect describe(map, "mi") == "mile by nickname"
+  expect describe(map, "m") == "meter or mile"
   expect map.value("mi") == 1_609_344
 }
 
@@ -89,15 +65,15 @@ test "an exclusive name beats a nickname, whichever came first" {
   var map = nicknamed()
   map.insert("m", 1)
   map.add_nickname("mile", "metre")
-  expect map.describe("m") == "m by key"
-  expect map.describe("metre") == "meter by alias"
+  expect describe(map, "m") == "m by key"
+  expect describe(map, "metre") == "meter by alias"
 }
 
 test "a nickname can become an alias, but adding a nickname never demotes a name" {
   var map = nicknamed()
   map.add_alias("meter", "m")
   map.add_nickname("meter", each("m", "meter", "metre"))
-  expect map.describe("m") == "meter by alias"
+  expect describe(map, "m") == "meter by alias"
   expect map.lookup("meter") is :found(meter, :key) and meter.nicknames.is_empty()
 }
 
@@ -105,9 +81,9 @@ test "promotion keeps the old key as an alias" {
   var map = nicknamed()
   map.promote("metre")
   map.promote("mi")
-  expect map.describe("metre") == "metre by key" and map.describe("meter") == "metre by alias"
-  expect map.describe("mi") == "mi by key" and map.describe("mile") == "mi by alias"
-  expect map.describe("m") == "metre or mi"
+  expect describe(map, "metre") == "metre by key" and describe(map, "meter") == "metre by alias"
+  expect describe(map, "mi") == "mi by key" and describe(map, "mile") == "mi by alias"
+  expect describe(map, "m") == "metre or mi"
 }
 
 test "promoting a key or an ambiguous nickname changes nothing" {
@@ -124,15 +100,15 @@ test "an alias or a nickname can be removed, but not a key or another entry's na
   expect map == nicknamed()
   map.remove_name("metre", "metre")
   map.remove_name("meter", "m")
-  expect map.describe("metre") == "missing" and map.describe("m") == "mile by nickname"
+  expect describe(map, "metre") == "missing" and describe(map, "m") == "mile by nickname"
 }
 
 test "removal frees an entry's names" {
   var map = nicknamed()
   meter = map.remove("metre")
   expect meter.key == "meter" and meter.value == 1000 and meter.nicknames.has("m")
-  expect map.describe(each("meter", "metre")) == "missing"
-  expect map.describe("m") == "mile by nickname"
+  expect describe(map, each("meter", "metre")) == "missing"
+  expect describe(map, "m") == "mile by nickname"
   expect map.entries().map(left => left.key) == ["mile"]
   map.remove("mile")
   expect map.owners.is_empty() and map.nicknames == NicknameIndex<Text>.new()
@@ -144,7 +120,7 @@ test "repeating a removal doesn't remove an entry whose nickname was hidden" {
   map.add_nickname("mile", "m")
   expect map.remove("m").key == "meter"
   expect map.remove("m") fails :only_nickname("m", "mile")
-  expect map.size() == 1 and map.describe("m") == "mile by nickname"
+  expect map.size() == 1 and describe(map, "m") == "mile by nickname"
   expect map.remove("mile").key == "mile"
   expect map.remove("m") fails :unknown("m")
 }
@@ -167,16 +143,16 @@ test "a hidden nickname works again once the exclusive name is gone" {
   var map = nicknamed()
   map.insert("m", 1)
   map.remove("m")
-  expect map.describe("m") == "meter or mile"
+  expect describe(map, "m") == "meter or mile"
 }
 
 test "a merge keeps the first key, and every name reaches the combined entry" {
   var map = nicknamed()
   map.merge("mi", "metre", (mile, meter) => mile - meter)
   expect map.size() == 1 and map.value("mile") == 1_608_344
-  expect map.describe("mile") == "mile by key"
-  expect map.describe(each("meter", "metre")) == "mile by alias"
-  expect map.describe(each("m", "mi")) == "mile by nickname"
+  expect describe(map, "mile") == "mile by key"
+  expect describe(map, each("meter", "metre")) == "mile by alias"
+  expect describe(map, each("m", "mi")) == "mile by nickname"
 }
 
 test "a nickname that a third entry shares is still ambiguous after a merge" {
@@ -184,7 +160,7 @@ test "a nickname that a third entry shares is still ambiguous after a merge" {
   map.insert("minute", 0)
   map.add_nickname("minute", "m")
   map.merge("mile", "meter", (mile, _) => mile)
-  expect map.describe("m") == "mile or minute"
+  expect describe(map, "m") == "mile or minute"
 }
 
 test "a name that one entry owns and the other has as a nickname ends up exclusive" {
@@ -245,12 +221,9 @@ test "a merge in place folds the values, and keeps the first entry's key and age
   map.merge_in_place("scallion", "spring onion", append)
   name = each("green onion", "spring onion")
   expect map.size() == 2
-  expect map.describe(name) == "scallion by alias" and map.value(name) == ["a", "b"]
-  expect map.describe("onion") == "scallion or shallot"
+  expect describe(map, name) == "scallion by alias" and map.value(name) == ["a", "b"]
+  expect describe(map, "onion") == "scallion or shallot"
 }
-
-// This can't be copied.
-unique type Jar { label: Text, inside: List<Jar> = [] }
 
 // Puts the absorbed jar inside the kept one, and counts the calls of `fold`.
 fn nest(edit map: AliasMap<Text, Jar>, kept: Str, absorbed: Str, edit calls: Int) {
@@ -274,7 +247,7 @@ test "a merge in place keeps a value that can't be copied, whether or not it's r
   expect calls == 0 and map.value("sea salt").label == "coarse"
 
   nest(edit map, "salt", "sea salt", edit calls)
-  expect calls == 1 and map.describe("sea salt") == "salt by alias"
+  expect calls == 1 and describe(map, "sea salt") == "salt by alias"
   expect map.value("sea salt").label == "fine"
   expect map.value("sea salt").inside.map(jar => jar.label) == ["coarse"]
 }
@@ -290,18 +263,14 @@ test "many lists can be merged in place into one" {
   expect map.value(0) == List.filled_by(count, n => "{n}")
 }
 
-fn part(key: Str, names: List<Text> = []) -> Part<Text, Int> {
-  Part { key, names, value: key.size }
-}
-
 test "a split deals out the names, and may give a nickname to several parts" {
   var map = nicknamed()
   map.add_alias("meter", "mtr")
   whole = map.split("mtr", [part("mtr", ["meter", "m"]), part("metre", ["m"])])
   expect whole.key == "meter" and whole.value == 1000
   expect map.size() == 3 and map.value("meter") == 3 and map.value("metre") == 5
-  expect map.describe("meter") == "mtr by alias" and map.describe("metre") == "metre by key"
-  expect map.describe("m") == "mile or mtr or metre"
+  expect describe(map, "meter") == "mtr by alias" and describe(map, "metre") == "metre by key"
+  expect describe(map, "m") == "mile or mtr or metre"
 }
 
 test "a name that's listed twice in one part is dealt once" {
@@ -340,9 +309,9 @@ test "an entry with no alias can be split into parts with new keys" {
   map.remove("chili")
   map.split("pepper", [part("black pepper", ["pepper", "p"]), part("bell pepper", ["p"])])
   expect map.size() == 2
-  expect map.describe("pepper") == "black pepper by alias"
-  expect map.describe("bell pepper") == "bell pepper by key"
-  expect map.describe("p") == "black pepper or bell pepper"
+  expect describe(map, "pepper") == "black pepper by alias"
+  expect describe(map, "bell pepper") == "bell pepper by key"
+  expect describe(map, "p") == "black pepper or bell pepper"
 }
 
 test "a split with new keys is refused if it takes, repeats, invents or loses a name" {
@@ -378,10 +347,10 @@ test "an entry's own nickname can't be a part's key, even while another entry ow
 test "a part's new key hides another entry's nickname" {
   var map = peppers()
   map.split("pepper", [part("pepper", ["p"]), part("capsicum")])
-  expect map.describe("capsicum") == "capsicum by key"
+  expect describe(map, "capsicum") == "capsicum by key"
   expect map.lookup("chili") is :found(chili, _) and chili.nicknames.has("capsicum")
   map.remove("capsicum")
-  expect map.describe("capsicum") == "chili by nickname"
+  expect describe(map, "capsicum") == "chili by nickname"
 }
 
 fn tons() -> AliasMap<Text, Int> {
@@ -404,9 +373,9 @@ test "an exclusive name that's dealt to several parts becomes a nickname of each
   var map = tons()
   whole = map.split("ton", short_and_long())
   expect map.size() == 3 and map.value("short ton") == 907 and map.value("long ton") == 1016
-  expect map.describe(each("ton", "tons")) == "short ton or long ton"
-  expect map.describe("tn") == "short ton by alias"
-  expect map.describe("t") == "tonne or short ton or long ton"
+  expect describe(map, each("ton", "tons")) == "short ton or long ton"
+  expect describe(map, "tn") == "short ton by alias"
+  expect describe(map, "t") == "tonne or short ton or long ton"
   expect map.lookup("long ton") is :found(long, :key)
     and long.aliases.is_empty()
     and long.nicknames.keys().sorted() == ["t", "ton", "tons"]
@@ -418,7 +387,7 @@ test "a name that a split shares no longer hides another entry's nickname" {
   var map = tons()
   map.add_nickname("tonne", "ton")
   map.split("ton", short_and_long())
-  expect map.describe("ton") == "tonne or short ton or long ton"
+  expect describe(map, "ton") == "tonne or short ton or long ton"
 }
 
 test "a name that's dealt to one part stays exclusive, even if it's listed twice" {
@@ -428,8 +397,8 @@ test "a name that's dealt to one part stays exclusive, even if it's listed twice
     Part { key: "long ton", names: ["tons"], value: 1016 },
     Part { key: "freight ton", value: 1133 },
   ])
-  expect map.describe("ton") == "ton by key" and map.describe("tn") == "ton by alias"
-  expect map.describe("tons") == "ton or long ton"
+  expect describe(map, "ton") == "ton by key" and describe(map, "tn") == "ton by alias"
+  expect describe(map, "tons") == "ton or long ton"
   expect map.lookup("freight ton") is :found(freight, :key)
     and freight.aliases.is_empty()
     and freight.nicknames.is_empty()
@@ -440,9 +409,9 @@ test "a name that a split shared is an ordinary nickname to a removal and an ins
   map.split("ton", short_and_long())
   expect map.remove("ton") fails :ambiguous("ton", ["short ton", "long ton"])
   map.remove("long ton")
-  expect map.describe("ton") == "short ton by nickname"
+  expect describe(map, "ton") == "short ton by nickname"
   map.insert("ton", 1)
-  expect map.describe("ton") == "ton by key" and map.value("ton") == 1
+  expect describe(map, "ton") == "ton by key" and map.value("ton") == 1
 }
 
 test "a name that a split shared is an ordinary nickname to a load" {
@@ -459,7 +428,7 @@ test "a deal that shares a name is still refused for its other faults" {
   expect map.split("ton", without_tn) fails :not_dealt("tn")
   with_tonne = [part("short ton", ["ton", "tons", "tn", "t"]), part("tonne", ["ton"])]
   expect map.split("ton", with_tonne) fails :taken("tonne", "tonne")
-  expect map == tons() and map.describe("ton") == "ton by key"
+  expect map == tons() and describe(map, "ton") == "ton by key"
 }
 
 test "a part's key can't be shared, wherever that part comes" {
@@ -474,9 +443,9 @@ test "a hidden nickname that's dealt to several parts stays hidden" {
   var map = tons()
   map.add_alias("tonne", "t")
   map.split("ton", short_and_long())
-  expect map.describe("t") == "tonne by alias"
+  expect describe(map, "t") == "tonne by alias"
   map.remove("tonne")
-  expect map.describe("t") == "short ton or long ton"
+  expect describe(map, "t") == "short ton or long ton"
 }
 
 fn message(refusal: Refusal<Text>) -> Text { "{refusal}" }

@@ -1,6 +1,8 @@
 // Examples of `load`, `preview` and `into_rows`, as an importer would call them.
 import aliasmap { AliasMap, LoadRefusal, Report, Row, Shift }
 
+import ./helpers { Jar, describe }
+
 type Pantry = AliasMap<Text, List<Int>>
 type Line = Row<Text, List<Int>>
 
@@ -39,15 +41,6 @@ test "a map's rows come oldest first, with their hidden nicknames" {
     row("scallion", [], ["coriander", "dhania", "onion"], 4),
   ]
   expect Pantry.new().into_rows().is_empty()
-}
-
-// Describes a lookup in a few words, such as "meter by alias".
-fn describe<V: Owned>(map: AliasMap<Text, V>, name: Str) -> Text {
-  match map.lookup(name) {
-    :found(found, role) => "{found.key} by {role.name}"
-    :ambiguous(candidates) => candidates.map(candidate => candidate.key).join(" or ")
-    :missing => "missing"
-  }
 }
 
 // Loads the rows, and checks that the preview agrees and that just the joining rows are folded.
@@ -210,9 +203,6 @@ test "a map can be rebuilt from its rows, with its candidates in the same order"
   map.remove("coriander")
   expect describe(map, "coriander") == "scallion by nickname"
 }
-
-// This can't be copied.
-unique type Jar { label: Text, inside: List<Jar> = [] }
 
 test "two maps whose values can't be copied can be joined" {
   var first = AliasMap<Text, Jar>.new(), second = AliasMap<Text, Jar>.new()
