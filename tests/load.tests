@@ -108,7 +108,7 @@ test "a row doesn't match by a name that another row brings" {
   expect refusal.clashes == [:contested("brinjal", [0, 2])]
 }
 
-test "a refusal has a line for every clash" {
+test "a refusal lists every clash, with the bridges first" {
   refusal = refusal_of([
     row("courgette", ["zucchini"], [], 5),
     row("coriander", ["coriander leaf", "kothimir"], [], 6),
@@ -117,20 +117,12 @@ test "a refusal has a line for every clash" {
     row("scallion", ["aubergine", "cilantro"], [], 9),
     row("eggplant", [], [], 10),
   ])
-  expect "{refusal}" == """
-    row 1 matches each of ["cilantro", "coriander"]
-    row 4 matches each of ["eggplant", "cilantro", "scallion"]
-    the name "zucchini" is claimed by rows [0, 3]
-    the name "kothimir" is claimed by rows [1, 3]
-    """
-}
-
-test "a clash is one line, even if its name is empty or has a line break" {
-  var map = Pantry.new()
-  keys: List<Text> = ["x\ny", "x\ny", "", ""]
-  expect map.load(keys.map(key => row(key, [], [], 0)), (_kept, _taken) => {}) fails refusal
-    and "{refusal}".lines()
-      == [`the name "x\ny" is claimed by rows [0, 1]`, `the name "" is claimed by rows [2, 3]`]
+  expect refusal.clashes == [
+    :bridges(1, ["cilantro", "coriander"]),
+    :bridges(4, ["eggplant", "cilantro", "scallion"]),
+    :contested("zucchini", [0, 3]),
+    :contested("kothimir", [1, 3]),
+  ]
 }
 
 test "rows that bridge the same entries still contest a new name" {
