@@ -75,16 +75,17 @@ fn each_part() -> Part<Text, Int> {
 test "a refused split's message names a fault that the deal has, and not something that's allowed" {
   parts = [each_part(), each_part()]
   refusal = refusal_of_deal([parts[0], parts[1]]) else return
-  said = message(refusal).replace(`"`, "")
+  said = message(refusal)
   expect ["ton", "tn", "long ton"].any(name => {
+    quoted = "\"{name}\""
     holders = parts.count(dealt => dealt.key == name or dealt.names.has(name))
     is_key = parts.any(dealt => dealt.key == name)
     is_listed = parts.any(dealt => dealt.key != name and dealt.names.has(name))
-    (holders == 0 and name != "long ton" and said == "the name {name} wasn't dealt to any part")
-      or (is_listed and name == "long ton" and said == "{name} isn't one of the names of ton")
+    (holders == 0 and name != "long ton" and said == "the name {quoted} wasn't dealt to any part")
+      or (is_listed and name == "long ton" and said == "{quoted} isn't one of the names of \"ton\"")
       or (is_key
         and holders == 2
-        and said == "{name} is a part's key, so it can't go to another part too")
+        and said == "{quoted} is a part's key, so it can't go to another part too")
   })
 }
 
