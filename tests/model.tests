@@ -1,44 +1,45 @@
 // Compares the package with a plain list of entries, oldest first, that has no indexes.
-import aliasmap { AliasMap, Clash, Entry, Outcome, Part, Refusal, Report, Role, Shift }
+import aliasmap { AliasMap, Clash, Entry, Outcome, Part, Refusal, Report, Role, Row, Shift }
 
 // With so few names, random steps often collide.
-type Name = a | b | c | d | e | f
+type Letter = a | b | c | d | e | f
 
-data Row { key: Name, aliases: List<Name> = [], nicknames: List<Name> = [], value: Text }
-type Model { rows: List<Row> = [] }
+// One of the model's entries, or a row of a table that it loads.
+data PlainRow { key: Letter, aliases: List<Letter> = [], nicknames: List<Letter> = [], value: Text }
+type Model { rows: List<PlainRow> = [] }
 
 // Only a bad deal can have several reasons, and then a split may give any of them.
-data Refused { reasons: List<Refusal<Name>> }
+data Refused { reasons: List<Refusal<Letter>> }
 
 type Step =
-  | insert(Name)
-  | add_alias(Name, Name)
-  | add_nickname(Name, Name)
-  | promote(Name)
-  | remove_name(Name, Name)
-  | remove(Name)
-  | edit_value(Name)
-  | merge(Name, Name)
-  | merge_in_place(Name, Name)
-  | split(Name, List<(Name, List<Name>)>)
+  | insert(Letter)
+  | add_alias(Letter, Letter)
+  | add_nickname(Letter, Letter)
+  | promote(Letter)
+  | remove_name(Letter, Letter)
+  | remove(Letter)
+  | edit_value(Letter)
+  | merge(Letter, Letter)
+  | merge_in_place(Letter, Letter)
+  | split(Letter, List<(Letter, List<Letter>)>)
 
-fn Row.exclusive(self) -> List<Name> { [@key] + @aliases }
+fn PlainRow.exclusive(self) -> List<Letter> { [@key] + @aliases }
 
-fn Row.names(self) -> List<Name> { @exclusive() + @nicknames }
+fn PlainRow.names(self) -> List<Letter> { @exclusive() + @nicknames }
 
-fn refuse(reason: Refusal<Name>) -> never { fail Refused { reasons: [reason] } }
+fn refuse(reason: Refusal<Letter>) -> never { fail Refused { reasons: [reason] } }
 
 // Returns the key of the row that has this exclusive name.
-fn Model.owner(self, name: Name) -> Name? {
+fn Model.owner(self, name: Letter) -> Letter? {
   @rows.first_where(row => row.exclusive().has(name))?.key
 }
 
-fn Model.reached(self, name: Name) -> List<Row> {
+fn Model.reached(self, name: Letter) -> List<PlainRow> {
   owners = @rows.filter(row => row.exclusive().has(name))
   if owners.is_empty() { @rows.filter(row => row.nicknames.has(name)) } else { owners }
 }
 
-fn Model.position(self, name: Name) -> Int {
+fn Model.position(self, name: Letter) -> Int {
   rows = @reached(name)
   if rows.is_empty() { refuse(:unknown(name)) }
   if rows.size > 1 { refuse(:ambiguous(name, rows.map(row => row.key))) }
@@ -46,19 +47,19 @@ fn Model.position(self, name: Name) -> Int {
 }
 
 // Keeps only the strongest role of each name.
-fn Row.tidy(edit self) {
+fn PlainRow.tidy(edit self) {
   key = @key
-  @aliases = Name.all.filter(name => name != key and @aliases.has(name))
-  @nicknames = Name.all.filter(name => not @exclusive().has(name) and @nicknames.has(name))
+  @aliases = Letter.all.filter(name => name != key and @aliases.has(name))
+  @nicknames = Letter.all.filter(name => not @exclusive().has(name) and @nicknames.has(name))
 }
 
 // Returns the row that a removal or a split gives back.
-fn Model.apply(edit self, step: Step, value: Str) -> Row? {
-  var returned: Row? = none
+fn Model.apply(edit self, step: Step, value: Str) -> PlainRow? {
+  var returned: PlainRow? = none
   match step {
     :insert(key) => {
       if @owner(key) is some(owner) { refuse(:taken(key, owner)) }
-      @rows.push(Row { key, value })
+      @rows.push(PlainRow { key, value })
     }
     :add_alias(name, alias) => {
       at = @position(name)
@@ -102,14 +103,14 @@ fn Model.merge(edit self, kept: Int, absorbed: Int) {
   _ = @rows.remove(absorbed)
 }
 
-fn times_dealt(name: Name, parts: [Part<Name, Text>]) -> Int {
+fn times_dealt(name: Letter, parts: [Part<Letter, Text>]) -> Int {
   parts.count(part => part.key == name or part.names.has(name))
 }
 
 // Lists everything that's wrong with a deal of this row's names.
-fn Model.faults_of(self, whole: Row, parts: [Part<Name, Text>]) -> List<Refusal<Name>> {
-  var faults = List<Refusal<Name>>()
-  for name in Name.all {
+fn Model.faults_of(self, whole: PlainRow, parts: [Part<Letter, Text>]) -> List<Refusal<Letter>> {
+  var faults = List<Refusal<Letter>>()
+  for name in Letter.all {
     times = times_dealt(name, parts)
     times_as_key = parts.count(part => part.key == name)
     if whole.names().has(name) {
@@ -129,7 +130,7 @@ fn Model.faults_of(self, whole: Row, parts: [Part<Name, Text>]) -> List<Refusal<
   faults
 }
 
-fn Model.split(edit self, at: Int, parts: [Part<Name, Text>]) -> Row {
+fn Model.split(edit self, at: Int, parts: [Part<Letter, Text>]) -> PlainRow {
   whole = copy @rows[at]
   reasons = @faults_of(whole, parts)
   if not reasons.is_empty() { fail Refused { reasons } }
@@ -139,17 +140,17 @@ fn Model.split(edit self, at: Int, parts: [Part<Name, Text>]) -> Row {
     aliases =
       part.names.filter(name => whole.exclusive().has(name) and times_dealt(name, parts) == 1)
     nicknames = part.names.filter(name => whole.nicknames.has(name) or times_dealt(name, parts) > 1)
-    @rows.push(Row { key: part.key, aliases, nicknames, value: part.value })
+    @rows.push(PlainRow { key: part.key, aliases, nicknames, value: part.value })
   }
 
   whole
 }
 
-fn parts_of(hands: [(Name, List<Name>)], value: Str) -> List<Part<Name, Text>> {
+fn parts_of(hands: [(Letter, List<Letter>)], value: Str) -> List<Part<Letter, Text>> {
   hands.map(((key, names)) => Part { key, names, value: "{value}{key}" })
 }
 
-fn apply(edit map: AliasMap<Name, Text>, step: Step, value: Str) -> Row? {
+fn apply(edit map: AliasMap<Letter, Text>, step: Step, value: Str) -> PlainRow? {
   match step {
     :insert(key) => map.insert(key, value)
     :add_alias(name, alias) => map.add_alias(name, alias)
@@ -167,23 +168,23 @@ fn apply(edit map: AliasMap<Name, Text>, step: Step, value: Str) -> Row? {
   none
 }
 
-fn row_of(entry: Entry<Name, Text>) -> Row {
-  Row {
+fn row_of(entry: Entry<Letter, Text>) -> PlainRow {
+  PlainRow {
     key: entry.key,
-    aliases: Name.all.filter(name => entry.aliases.has(name)),
-    nicknames: Name.all.filter(name => entry.nicknames.has(name)),
+    aliases: Letter.all.filter(name => entry.aliases.has(name)),
+    nicknames: Letter.all.filter(name => entry.nicknames.has(name)),
     value: entry.value,
   }
 }
 
-fn Row.role_of(self, name: Name) -> Role {
+fn PlainRow.role_of(self, name: Letter) -> Role {
   if name == @key { :key } else if @aliases.has(name) { :alias } else { :nickname }
 }
 
 // Takes a step in both, and compares everything that a caller can see.
-fn step_both(edit map: AliasMap<Name, Text>, edit model: Model, step: Step, value: Str) {
-  var refusal: Refusal<Name>? = none, reasons = List<Refusal<Name>>()
-  var returned: Row? = none, should_return: Row? = none
+fn step_both(edit map: AliasMap<Letter, Text>, edit model: Model, step: Step, value: Str) {
+  var refusal: Refusal<Letter>? = none, reasons = List<Refusal<Letter>>()
+  var returned: PlainRow? = none, should_return: PlainRow? = none
   { returned = apply(edit map, step, value) } catch given { refusal = given }
   { should_return = model.apply(step, value) } catch refused { reasons = refused.reasons }
   expect returned == should_return
@@ -191,11 +192,11 @@ fn step_both(edit map: AliasMap<Name, Text>, edit model: Model, step: Step, valu
   compare(map, model)
 }
 
-fn compare(map: AliasMap<Name, Text>, model: Model) {
+fn compare(map: AliasMap<Letter, Text>, model: Model) {
   rows = map.entries().map(entry => row_of(entry))
   expect map.size() == model.rows.size
   expect rows.sorted_by(row => Int(row.key)) == model.rows.sorted_by(row => Int(row.key))
-  for name in Name.all {
+  for name in Letter.all {
     reached = model.reached(name)
     match map.lookup(name) {
       :missing => expect reached.is_empty()
@@ -213,36 +214,36 @@ fn compare(map: AliasMap<Name, Text>, model: Model) {
   }
 }
 
-test "any steps give what the model gives" (keys: List<Name>, steps: List<Step>) {
-  var map = AliasMap<Name, Text>.new(), model = Model {}
+test "any steps give what the model gives" (keys: List<Letter>, steps: List<Step>) {
+  var map = AliasMap<Letter, Text>.new(), model = Model {}
   for at, step in keys.first_items(3).map(key => Step.insert(key)) + steps {
     step_both(edit map, edit model, step, "{at}")
   }
 }
 
 test "a long run gives what the model gives" (steps: [Step; 200]) {
-  var map = AliasMap<Name, Text>.new(), model = Model {}
+  var map = AliasMap<Letter, Text>.new(), model = Model {}
   for at, step in steps { step_both(edit map, edit model, step, "{at}") }
 }
 
 // A random deal is nearly always refused, so this tries every deal of :a into two parts with these
 // keys. Each part's other names are any of `dealt`.
-fn compare_two_way_splits(setup: [Step], dealt: [Name], first_key: Name, second_key: Name) {
-  var start = AliasMap<Name, Text>.new(), start_model = Model {}
+fn compare_two_way_splits(setup: [Step], dealt: [Letter], first_key: Letter, second_key: Letter) {
+  var start = AliasMap<Letter, Text>.new(), start_model = Model {}
   for at, step in setup { step_both(edit start, edit start_model, step, "{at}") }
 
   choices = subsets(dealt)
   for first in choices {
     for second in choices {
       var map = copy start, model = copy start_model
-      hands: List<(Name, List<Name>)> = [(first_key, first), (second_key, second)]
+      hands: List<(Letter, List<Letter>)> = [(first_key, first), (second_key, second)]
       step_both(edit map, edit model, :split(:a, hands), "part ")
     }
   }
 }
 
-fn subsets(names: [Name]) -> List<List<Name>> {
-  var all: List<List<Name>> = [[]]
+fn subsets(names: [Letter]) -> List<List<Letter>> {
+  var all: List<List<Letter>> = [[]]
   for name in names { all += all.map(subset => subset + [name]) }
   all
 }
@@ -258,7 +259,7 @@ test "every two-way split gives what the model gives" {
     :add_nickname(:e, :d),
     :add_nickname(:e, :b),
   ]
-  compare_two_way_splits(setup, [:a, :b, :c, :d, :e], each(Name.all), each(Name.all))
+  compare_two_way_splits(setup, [:a, :b, :c, :d, :e], each(Letter.all), each(Letter.all))
 }
 
 // Here :c is another entry's key, :d its alias and :e its nickname, and no entry has :f.
@@ -270,18 +271,18 @@ test "every two-way split with new keys gives what the model gives" {
     :add_alias(:c, :d),
     :add_nickname(:c, :e),
   ]
-  compare_two_way_splits(setup, [:a, :b, :d, :e, :f], each(Name.all), each(Name.all))
+  compare_two_way_splits(setup, [:a, :b, :d, :e, :f], each(Letter.all), each(Letter.all))
 }
 
 // With three parts, a name can be shared by some and not others, or by two before it's a third's
 // key. Here :b is an alias, and the hidden nickname of :c.
 test "every three-way split gives what the model gives" {
   setup: List<Step> = [:insert(:a), :add_alias(:a, :b), :insert(:c), :add_nickname(:c, :b)]
-  var start = AliasMap<Name, Text>.new(), start_model = Model {}
+  var start = AliasMap<Letter, Text>.new(), start_model = Model {}
   for at, step in setup { step_both(edit start, edit start_model, step, "{at}") }
 
-  choices: List<List<Name>> = subsets([:a, :b]) + [[:a, :b, :a]]
-  hands = Name.all.flat_map(key => choices.map(names => (key, names)))
+  choices: List<List<Letter>> = subsets([:a, :b]) + [[:a, :b, :a]]
+  hands = Letter.all.flat_map(key => choices.map(names => (key, names)))
   first = hands[each(0..hands.size)]
   for second in hands {
     for third in hands {
@@ -291,23 +292,23 @@ test "every three-way split gives what the model gives" {
   }
 }
 
-type Answer = loaded(Report<Name>) | refused(List<Clash<Name>>)
+type Answer = loaded(Report<Letter>) | refused(List<Clash<Letter>>)
 
-fn first_appearances(names: [Name]) -> List<Name> {
-  var seen = List<Name>()
+fn first_appearances(names: [Letter]) -> List<Letter> {
+  var seen = List<Letter>()
   for name in names { seen.push_unique(name) }
   seen
 }
 
 // Returns the keys of the entries that a table's row matches.
-fn Model.matches(self, row: Row) -> List<Name> {
+fn Model.matches(self, row: PlainRow) -> List<Letter> {
   @rows
     .filter(held => held.exclusive().any(name => row.exclusive().has(name)))
     .map(held => held.key)
 }
 
-fn Model.clashes(self, lines: [Row]) -> List<Clash<Name>> {
-  var clashes = List<Clash<Name>>()
+fn Model.clashes(self, lines: [PlainRow]) -> List<Clash<Letter>> {
+  var clashes = List<Clash<Letter>>()
   for at, row in lines {
     if @matches(row).size > 1 { clashes.push(:bridges(at, @matches(row))) }
   }
@@ -324,12 +325,12 @@ fn Model.clashes(self, lines: [Row]) -> List<Clash<Name>> {
 }
 
 // The package predicts the shifts. This finds them by looking each name up before and after.
-fn Model.load(edit self, lines: [Row]) -> Answer {
+fn Model.load(edit self, lines: [PlainRow]) -> Answer {
   clashes = @clashes(lines)
   if not clashes.is_empty() { return :refused(clashes) }
 
   before = copy self
-  var outcomes = List<Outcome<Name>>(), shifts = List<Shift<Name>>()
+  var outcomes = List<Outcome<Letter>>(), shifts = List<Shift<Letter>>()
   for row in lines {
     @rows.push(row)
     if before.matches(row) is [key] {
@@ -353,8 +354,8 @@ fn Model.load(edit self, lines: [Row]) -> Answer {
 fn add_text(edit kept: Text, take taken: Text) { kept.add("+{taken}") }
 
 // Previews and loads a table, and compares everything that a caller can see.
-fn load_both(edit map: AliasMap<Name, Text>, edit model: Model, lines: [Row]) {
-  rows = lines.map(row => aliasmap.Row {
+fn load_both(edit map: AliasMap<Letter, Text>, edit model: Model, lines: [PlainRow]) {
+  rows = lines.map(row => Row {
     key: row.key,
     aliases: row.aliases,
     nicknames: row.nicknames,
@@ -368,15 +369,15 @@ fn load_both(edit map: AliasMap<Name, Text>, edit model: Model, lines: [Row]) {
 }
 
 // Rows with more names than this nearly always clash.
-data ShortRow { key: Name, alias: Name?, nicknames: [Name?; 2] }
+data ShortRow { key: Letter, alias: Letter?, nicknames: [Letter?; 2] }
 
-fn ShortRow.row(self, value: Str) -> Row {
+fn ShortRow.row(self, value: Str) -> PlainRow {
   aliases = [@alias].filter_map(name => name)
-  Row { key: @key, aliases, nicknames: @nicknames.filter_map(name => name), value }
+  PlainRow { key: @key, aliases, nicknames: @nicknames.filter_map(name => name), value }
 }
 
-test "any table gives what the model gives" (steps: [Step; 30], lines: List<Row>) {
-  var map = AliasMap<Name, Text>.new(), model = Model {}
+test "any table gives what the model gives" (steps: [Step; 30], lines: List<PlainRow>) {
+  var map = AliasMap<Letter, Text>.new(), model = Model {}
   for at, step in steps { step_both(edit map, edit model, step, "{at}") }
   load_both(edit map, edit model, lines)
 }
@@ -384,7 +385,7 @@ test "any table gives what the model gives" (steps: [Step; 30], lines: List<Row>
 test "short loads among other steps give what the model gives" (
   rounds: [([Step; 8], [ShortRow?; 4]); 25],
 ) {
-  var map = AliasMap<Name, Text>.new(), model = Model {}
+  var map = AliasMap<Letter, Text>.new(), model = Model {}
   for round, (steps, drawn) in rounds {
     short = drawn.filter_map(row => row)
     load_both(edit map, edit model, List.filled_by(short.size, at => short[at].row("{round}.{at}")))
@@ -393,10 +394,10 @@ test "short loads among other steps give what the model gives" (
 }
 
 test "a map that's rebuilt from its rows answers as it did" (steps: [Step; 100]) {
-  var map = AliasMap<Name, Text>.new(), model = Model {}
+  var map = AliasMap<Letter, Text>.new(), model = Model {}
   for at, step in steps {
     step_both(edit map, edit model, step, "{at}")
-    var rebuilt = AliasMap<Name, Text>.new()
+    var rebuilt = AliasMap<Letter, Text>.new()
     rebuilt.load((copy map).into_rows(), add_text)
     compare(rebuilt, model)
   }
@@ -414,11 +415,11 @@ test "every table of two short rows gives what the model gives" {
     :add_nickname(:a, :d),
     :add_nickname(:b, :e),
   ]
-  var start = AliasMap<Name, Text>.new(), start_model = Model {}
+  var start = AliasMap<Letter, Text>.new(), start_model = Model {}
   for at, step in setup { step_both(edit start, edit start_model, step, "{at}") }
 
-  seconds = short_rows(each(Name.all), "second")
-  for first in short_rows(each(Name.all), "first") {
+  seconds = short_rows(each(Letter.all), "second")
+  for first in short_rows(each(Letter.all), "first") {
     for second in seconds {
       var map = copy start, model = copy start_model
       load_both(edit map, edit model, [first, second])
@@ -426,7 +427,7 @@ test "every table of two short rows gives what the model gives" {
   }
 }
 
-fn short_rows(key: Name, value: Str) -> List<Row> {
-  choices = subsets(Name.all).filter(names => names.size <= 1)
-  choices.flat_map(aliases => choices.map(nicknames => Row { key, aliases, nicknames, value }))
+fn short_rows(key: Letter, value: Str) -> List<PlainRow> {
+  choices = subsets(Letter.all).filter(names => names.size <= 1)
+  choices.flat_map(aliases => choices.map(nicknames => PlainRow { key, aliases, nicknames, value }))
 }
