@@ -181,15 +181,25 @@ fn PlainRow.role_of(self, name: Letter) -> Role {
   if name == @key { :key } else if @aliases.has(name) { :alias } else { :nickname }
 }
 
+// A map and its model, which are given the same calls.
+type Both { map: AliasMap<Letter, Text> = AliasMap.new(), model: Model = Model {} }
+
+// Starts from nothing, and takes the steps. Each value is its step's number.
+fn Both.after(steps: [Step]) -> Both {
+  var both = Both {}
+  for at, step in steps { both.step(step, "{at}") }
+  both
+}
+
 // Takes a step in both, and compares everything that a caller can see.
-fn step_both(edit map: AliasMap<Letter, Text>, edit model: Model, step: Step, value: Str) {
+fn Both.step(edit self, step: Step, value: Str) {
   var refusal: Refusal<Letter>? = none, reasons = List<Refusal<Letter>>()
   var returned: PlainRow? = none, should_return: PlainRow? = none
-  { returned = apply(edit map, step, value) } catch given { refusal = given }
-  { should_return = model.apply(step, value) } catch refused { reasons = refused.reasons }
+  { returned = apply(edit @map, step, value) } catch given { refusal = given }
+  { should_return = @model.apply(step, value) } catch refused { reasons = refused.reasons }
   expect returned == should_return
   if refusal is some(given) { expect reasons.has(given) } else { expect reasons.is_empty() }
-  compare(map, model)
+  compare(@map, @model)
 }
 
 fn compare(map: AliasMap<Letter, Text>, model: Model) {
@@ -215,29 +225,21 @@ fn compare(map: AliasMap<Letter, Text>, model: Model) {
 }
 
 test "any steps give what the model gives" (keys: List<Letter>, steps: List<Step>) {
-  var map = AliasMap<Letter, Text>.new(), model = Model {}
-  for at, step in keys.first_items(3).map(key => Step.insert(key)) + steps {
-    step_both(edit map, edit model, step, "{at}")
-  }
+  _ = Both.after(keys.first_items(3).map(key => Step.insert(key)) + steps)
 }
 
-test "a long run gives what the model gives" (steps: [Step; 200]) {
-  var map = AliasMap<Letter, Text>.new(), model = Model {}
-  for at, step in steps { step_both(edit map, edit model, step, "{at}") }
-}
+test "a long run gives what the model gives" (steps: [Step; 200]) { _ = Both.after(steps) }
 
 // A random deal is nearly always refused, so this tries every deal of :a into two parts with these
 // keys. Each part's other names are any of `dealt`.
 fn compare_two_way_splits(setup: [Step], dealt: [Letter], first_key: Letter, second_key: Letter) {
-  var start = AliasMap<Letter, Text>.new(), start_model = Model {}
-  for at, step in setup { step_both(edit start, edit start_model, step, "{at}") }
-
+  start = Both.after(setup)
   choices = subsets(dealt)
   for first in choices {
     for second in choices {
-      var map = copy start, model = copy start_model
+      var both = copy start
       hands: List<(Letter, List<Letter>)> = [(first_key, first), (second_key, second)]
-      step_both(edit map, edit model, :split(:a, hands), "part ")
+      both.step(:split(:a, hands), "part ")
     }
   }
 }
@@ -278,16 +280,14 @@ test "every two-way split with new keys gives what the model gives" {
 // key. Here :b is an alias, and the hidden nickname of :c.
 test "every three-way split gives what the model gives" {
   setup: List<Step> = [:insert(:a), :add_alias(:a, :b), :insert(:c), :add_nickname(:c, :b)]
-  var start = AliasMap<Letter, Text>.new(), start_model = Model {}
-  for at, step in setup { step_both(edit start, edit start_model, step, "{at}") }
-
+  start = Both.after(setup)
   choices: List<List<Letter>> = subsets([:a, :b]) + [[:a, :b, :a]]
   hands = Letter.all.flat_map(key => choices.map(names => (key, names)))
   first = hands[each(0..hands.size)]
   for second in hands {
     for third in hands {
-      var map = copy start, model = copy start_model
-      step_both(edit map, edit model, :split(:a, [first, second, third]), "part ")
+      var both = copy start
+      both.step(:split(:a, [first, second, third]), "part ")
     }
   }
 }
@@ -354,7 +354,7 @@ fn Model.load(edit self, lines: [PlainRow]) -> Answer {
 fn add_text(edit kept: Text, take taken: Text) { kept.add("+{taken}") }
 
 // Previews and loads a table, and compares everything that a caller can see.
-fn load_both(edit map: AliasMap<Letter, Text>, edit model: Model, lines: [PlainRow]) {
+fn Both.load(edit self, lines: [PlainRow]) {
   rows = lines.map(row => Row {
     key: row.key,
     aliases: row.aliases,
@@ -362,10 +362,10 @@ fn load_both(edit map: AliasMap<Letter, Text>, edit model: Model, lines: [PlainR
     value: row.value,
   })
 
-  previewed = Answer.loaded(map.preview(rows)) catch refusal { :refused(refusal.clashes) }
-  loaded = Answer.loaded(map.load(rows, add_text)) catch refusal { :refused(refusal.clashes) }
-  expect loaded == model.load(lines) and previewed == loaded
-  compare(map, model)
+  previewed = Answer.loaded(@map.preview(rows)) catch refusal { :refused(refusal.clashes) }
+  loaded = Answer.loaded(@map.load(rows, add_text)) catch refusal { :refused(refusal.clashes) }
+  expect loaded == @model.load(lines) and previewed == loaded
+  compare(@map, @model)
 }
 
 // Rows with more names than this nearly always clash.
@@ -377,29 +377,28 @@ fn ShortRow.row(self, value: Str) -> PlainRow {
 }
 
 test "any table gives what the model gives" (steps: [Step; 30], lines: List<PlainRow>) {
-  var map = AliasMap<Letter, Text>.new(), model = Model {}
-  for at, step in steps { step_both(edit map, edit model, step, "{at}") }
-  load_both(edit map, edit model, lines)
+  var both = Both.after(steps)
+  both.load(lines)
 }
 
 test "short loads among other steps give what the model gives" (
   rounds: [([Step; 8], [ShortRow?; 4]); 25],
 ) {
-  var map = AliasMap<Letter, Text>.new(), model = Model {}
+  var both = Both {}
   for round, (steps, drawn) in rounds {
     short = drawn.filter_map(row => row)
-    load_both(edit map, edit model, List.filled_by(short.size, at => short[at].row("{round}.{at}")))
-    for step in steps { step_both(edit map, edit model, step, "{round}") }
+    both.load(List.filled_by(short.size, at => short[at].row("{round}.{at}")))
+    for step in steps { both.step(step, "{round}") }
   }
 }
 
 test "a map that's rebuilt from its rows answers as it did" (steps: [Step; 100]) {
-  var map = AliasMap<Letter, Text>.new(), model = Model {}
+  var both = Both {}
   for at, step in steps {
-    step_both(edit map, edit model, step, "{at}")
+    both.step(step, "{at}")
     var rebuilt = AliasMap<Letter, Text>.new()
-    rebuilt.load((copy map).into_rows(), add_text)
-    compare(rebuilt, model)
+    rebuilt.load((copy both.map).into_rows(), add_text)
+    compare(rebuilt, both.model)
   }
 }
 
@@ -415,14 +414,12 @@ test "every table of two short rows gives what the model gives" {
     :add_nickname(:a, :d),
     :add_nickname(:b, :e),
   ]
-  var start = AliasMap<Letter, Text>.new(), start_model = Model {}
-  for at, step in setup { step_both(edit start, edit start_model, step, "{at}") }
-
+  start = Both.after(setup)
   seconds = short_rows(each(Letter.all), "second")
   for first in short_rows(each(Letter.all), "first") {
     for second in seconds {
-      var map = copy start, model = copy start_model
-      load_both(edit map, edit model, [first, second])
+      var both = copy start
+      both.load([first, second])
     }
   }
 }
