@@ -1,6 +1,6 @@
 // Examples of the calls in aliasmap.stet, which store, find and remove names. The other subjects
 // each have a file in tests/.
-import ./tests/helpers { describe, nicknamed, units }
+import ./tests/helpers { describe, nicknamed, sharing_m, units }
 
 test "a lookup gives the entry and how it was reached" {
   map = units()
@@ -8,6 +8,15 @@ test "a lookup gives the entry and how it was reached" {
   expect describe(map, "meter") == "meter by key"
   expect describe(map, "metre") == "meter by alias"
   expect describe(map, "inch") == "missing"
+}
+
+test "names are compared exactly" {
+  var map = AliasMap<Text, Int>.new()
+  map.insert("meter", 1)
+  map.insert("Meter", 2)
+  expect describe(map, "meter") == "meter by key" and map.value("meter") == 1
+  expect describe(map, "Meter") == "Meter by key" and map.value("Meter") == 2
+  expect describe(map, "METER") == "missing"
 }
 
 test "a value that's changed by one name is changed for all of them" {
@@ -105,6 +114,18 @@ test "an alias or a nickname can be removed, but not a key or another entry's na
   expect describe(map, "metre") == "missing" and describe(map, "m") == "mile by nickname"
 }
 
+test "a name is removed from the entry that's picked, which may be another one each time" {
+  var map = sharing_m(["mile", "minute"])
+  map.insert("meter", 0)
+  map.add_alias("meter", "m")
+  map.remove_name("mile", "m")
+  expect describe(map, "m") == "meter by alias"
+  map.remove_name("m", "m")
+  expect describe(map, "m") == "minute by nickname"
+  map.remove_name("m", "m")
+  expect describe(map, "m") == "missing"
+}
+
 test "removal frees an entry's names" {
   var map = nicknamed()
   meter = map.remove("metre")
@@ -128,12 +149,7 @@ test "repeating a removal doesn't remove an entry whose nickname was hidden" {
 }
 
 test "a nickname that can't remove its entry still picks it for other calls" {
-  var map = AliasMap<Text, Int>.new()
-  for key in ["mile", "minute"] {
-    map.insert(key, 0)
-    map.add_nickname(key, "m")
-  }
-
+  var map = sharing_m(["mile", "minute"])
   expect map.remove("m") fails :ambiguous("m", ["mile", "minute"])
   map.remove("minute")
   expect map.remove("m") fails :only_nickname("m", "mile")

@@ -18,6 +18,17 @@ pub fn nicknamed() -> AliasMap<Text, Int> {
   map
 }
 
+// Inserts the keys in order, and gives each the nickname "m".
+pub fn sharing_m(keys: List<Text>) -> AliasMap<Text, Int> {
+  var map = AliasMap<Text, Int>.new()
+  for key in keys {
+    map.insert(key, 0)
+    map.add_nickname(key, "m")
+  }
+
+  map
+}
+
 // Describes a lookup in a few words, such as "meter by alias".
 pub fn describe<V: Owned>(map: AliasMap<Text, V>, name: Str) -> Text {
   match map.lookup(name) {

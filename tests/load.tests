@@ -213,6 +213,21 @@ test "two maps whose values can't be copied can be joined" {
   expect first.value("rock salt").inside.map(jar => jar.label) == ["coarse"]
 }
 
+test "rows that can't be copied survive a refused preview, and can be mended and loaded" {
+  var first = AliasMap<Text, Jar>.new(), second = AliasMap<Text, Jar>.new()
+  first.insert("salt", Jar { label: "fine" })
+  first.insert("sugar", Jar { label: "sweet" })
+  second.insert("salt", Jar { label: "coarse" })
+  second.add_alias("salt", "sugar")
+
+  var rows = second.into_rows()
+  expect first.preview(rows) fails LoadRefusal { clashes: [:bridges(0, ["salt", "sugar"])] }
+  rows[0].aliases.clear()
+  report = first.load(rows, (outer, inner) => outer.inside.push(inner))
+  expect report == Report { outcomes: [:joined("salt")], shifts: [] }
+  expect first.value("salt").inside.map(jar => jar.label) == ["coarse"]
+}
+
 // This would run out of time if a load visited every sharer of a nickname that doesn't shift.
 test "a small table loads quickly, even if the whole map shares its nickname" {
   count = 50_000

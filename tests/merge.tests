@@ -1,7 +1,7 @@
 // Examples of `merge` and `merge_in_place`, as an importer would call them.
 import aliasmap { AliasMap }
 
-import ./helpers { Jar, describe, nicknamed }
+import ./helpers { Jar, describe, nicknamed, part, sharing_m }
 
 test "a merge keeps the first key, and every name reaches the combined entry" {
   var map = nicknamed()
@@ -18,6 +18,12 @@ test "a nickname that a third entry shares is still ambiguous after a merge" {
   map.add_nickname("minute", "m")
   map.merge("mile", "meter", (mile, _) => mile)
   expect describe(map, "m") == "mile or minute"
+}
+
+test "a merged entry is as old as the one that was kept" {
+  var map = sharing_m(["meter", "mile", "minute"])
+  map.merge("minute", "meter", (kept, _) => kept)
+  expect describe(map, "m") == "mile or minute" and describe(map, "meter") == "minute by alias"
 }
 
 data Mismatch {}
@@ -56,6 +62,28 @@ test "a merge that's refused doesn't call its function" {
   expect combine_calls(each("mi", "m", "inch"), "mile", false).is_empty()
 }
 
+data NoRate {}
+
+fn merge_at_rate(edit map: AliasMap<Text, Int>, rates: AliasMap<Text, Int>) {
+  map.merge("foot", "yard", (kept, absorbed) => {
+    rate = rates.value("yard") catch _ { fail NoRate {} }
+    kept + absorbed * rate
+  })
+}
+
+test "a merge's function can turn another map's refusal into a failure of its own" {
+  var map = AliasMap<Text, Int>.new(), rates = AliasMap<Text, Int>.new()
+  map.insert("foot", 2)
+  map.insert("yard", 5)
+  before = copy map
+  expect merge_at_rate(edit map, rates) fails NoRate {}
+  expect map == before
+
+  rates.insert("yard", 3)
+  merge_at_rate(edit map, rates)
+  expect map.size() == 1 and map.value("foot") == 17
+}
+
 fn append(edit kept: List<Text>, take absorbed: List<Text>) { kept.append(absorbed) }
 
 test "a merge in place folds the values, and keeps the first entry's key and age" {
@@ -71,6 +99,21 @@ test "a merge in place folds the values, and keeps the first entry's key and age
   expect map.size() == 2
   expect describe(map, name) == "scallion by alias" and map.value(name) == ["a", "b"]
   expect describe(map, "onion") == "scallion or shallot"
+}
+
+test "a name that a split shared is still a nickname when its parts are merged again" {
+  var map = AliasMap<Text, Int>.new()
+  map.insert("ton", 0)
+  map.split("ton", [part("short ton", ["ton"]), part("long ton", ["ton"])])
+  map.merge_in_place("short ton", "long ton", (_, _) => {})
+  expect describe(map, "ton") == "short ton by nickname"
+  expect map.remove("ton") fails :only_nickname("ton", "short ton")
+
+  map.promote("ton")
+  expect map.entries() is [ton]
+    and ton.key == "ton"
+    and ton.aliases.keys().sorted() == ["long ton", "short ton"]
+    and ton.nicknames.is_empty()
 }
 
 // Puts the absorbed jar inside the kept one, and counts the calls of `fold`.

@@ -31,6 +31,15 @@ test "a refusal shows text in quotes, so that a stray space can be seen" {
     and "{refusal}" == `the name "m" could mean any of ["meter", "mile"]`
 }
 
+test "a refusal shows a name that has brackets or quotes, or is empty" {
+  var map = AliasMap<Text, Int>.new()
+  expect map.remove("[a]") fails refusal and "{refusal}" == `no entry is called "[a]"`
+  expect map.remove(`say "hi"`) fails refusal and "{refusal}" == `no entry is called "say \"hi\""`
+  map.insert("", 0)
+  expect map.remove_name("", "") fails refusal
+    and "{refusal}" == `"" is a preferred key, so promote another name before removing it`
+}
+
 type Length = meter | mile
 
 fn message_of_second_insert<K: Key + Copy + Owned + Shown>(key: K) -> Text {

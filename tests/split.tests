@@ -1,7 +1,7 @@
 // Examples of `split`, as an importer would call it.
 import aliasmap { AliasMap, Part, Row, Shift }
 
-import ./helpers { describe, nicknamed, part }
+import ./helpers { describe, nicknamed, part, sharing_m }
 
 test "a split deals out the names, and may give a nickname to several parts" {
   var map = nicknamed()
@@ -11,6 +11,12 @@ test "a split deals out the names, and may give a nickname to several parts" {
   expect map.size() == 3 and map.value("meter") == 3 and map.value("metre") == 5
   expect describe(map, "meter") == "mtr by alias" and describe(map, "metre") == "metre by key"
   expect describe(map, "m") == "mile or mtr or metre"
+}
+
+test "a part is a new entry, even if it's the only one and has the old key" {
+  var map = sharing_m(["meter", "mile"])
+  map.split("meter", [part("meter", ["m"])])
+  expect describe(map, "m") == "mile or meter"
 }
 
 test "a name that's listed twice in one part is dealt once" {
