@@ -3,7 +3,7 @@
 
 pub module
 
-part load, load_lemmas, load_terms, plan, rows, shifts, split, steps, terms
+part ids, load, load_lemmas, load_terms, plan, refusal, rows, shifts, split, steps, terms
 
 import ./entry
 import ./name { Name, set_finds_alike }
@@ -58,50 +58,6 @@ pub type Lookup<K: Key + Copy + Owned, V: Owned> =
   // The name is a nickname of each of these entries. There are at least two, oldest first.
   | ambiguous(List<read Entry<K, V>>)
   | missing
-
-// Why a call was refused. A refused call changes nothing.
-pub type Refusal<K: Key + Copy + Owned> =
-  | unknown(K)
-  // Each candidate is an entry's preferred key.
-  | ambiguous(name: K, candidates: List<K>)
-  | taken(name: K, owner: K)
-  // The entry whose preferred key is `key` doesn't have this name.
-  | not_its_name(name: K, key: K)
-  | preferred_key(K)
-  // Both names of a merge reach the entry that has this preferred key.
-  | same_entry(K)
-  // A split left this name out.
-  | not_dealt(K)
-  // A split made this name one part's key, and dealt it to another part too.
-  | dealt_twice(K)
-  // A split gave this nickname as a part's key.
-  | not_exclusive(K)
-  // `remove` was given a nickname of the entry whose preferred key is `key`.
-  | only_nickname(name: K, key: K)
-
-Refusal<K: Key + Copy + Owned + Shown> is Shown {
-  fn text(self) -> Text {
-    on_one_line(match self {
-      :unknown(name) => "no entry is called {as_listed(name)}"
-      :ambiguous(name, candidates) => "the name {as_listed(name)} could mean any of {candidates}"
-      :taken(name, owner) => "the name {as_listed(name)} already belongs to {as_listed(owner)}"
-      :not_dealt(name) => "the name {as_listed(name)} wasn't dealt to any part"
-      :dealt_twice(name) => "{as_listed(name)} is a part's key, so it can't go to another part too"
-      :not_exclusive(name) => "{as_listed(name)} is only a nickname, so it can't be a part's key"
-      :only_nickname(name, key) => "{as_listed(name)} is only a nickname of {as_listed(key)}"
-      :same_entry(key) => "{as_listed(key)} can't be merged with itself"
-      :not_its_name(name, key) => "{as_listed(name)} isn't one of the names of {as_listed(key)}"
-      :preferred_key(name) =>
-        "{as_listed(name)} is a preferred key, so promote another name before removing it"
-    })
-  }
-}
-
-// Shows a name just as a list of names would, so text is in quotes and escaped.
-fn as_listed<K: Copy + Shown>(name: K) -> Text { "{[name]}".trim_prefix("[").trim_suffix("]") }
-
-// A list doesn't escape a name whose type chooses its own text, which may hold a line break.
-fn on_one_line(message: Str) -> Text { message.replace("\n", `\n`).replace("\r", `\x0d`) }
 
 pub fn AliasMap.new() -> AliasMap<K, V> {
   claim never panics
@@ -458,37 +414,4 @@ fn AliasMap.lend(self, name: K) -> Id fails Refusal<K> {
   }
 
   @resolve(name)
-}
-
-// Returns the one entry that a name reaches, by the same rule as `lookup`.
-fn AliasMap.resolve(self, name: K) -> Id fails Refusal<K> {
-  claim if succeeds {
-    @picks(name, result)
-  } else {
-    every id: Id { not @picks(name, id) }
-  }
-
-  claim if fails refusal { @cannot_pick(name, refusal) }
-
-  if @owners.get(name) is some(id) { return id }
-  ids = @nicknames.sharers_of(name)
-  match ids {
-    [] => fail :unknown(name)
-    [id] => id
-    else => {
-      // It reaches two different entries, so it picks neither.
-      prove ids[0] != ids[1] and @reaches(name, ids[0]) and @reaches(name, ids[1])
-      keys = ids.map(id => @at(id).key)
-
-      // Each key leads back to its own id, so the keys have the ids' order.
-      prove every i, id in ids { @is_key_of(keys[i], id) and @owners.get(keys[i]) == id }
-      fail :ambiguous(name, keys)
-    }
-  }
-}
-
-// In `value` and the merges, a plain index would leave a guard that can't be proved for every
-// caller, and proved.stet's `must` line allows none.
-fn AliasMap.at(self, id: Id) -> edit Entry<K, V> {
-  @by_id.get(id) else panic("an id comes from an index")
 }

@@ -79,15 +79,6 @@ fn AliasMap.matches_of(self, row: Row<K, V>) -> List<Id> {
   oldest_first(row.exclusive_names().filter_map(name => @owners.get(name)))
 }
 
-// Sorts the ids, and drops any repeats.
-fn oldest_first(take ids: List<Id>) -> List<Id> {
-  claim is_ascending(result) and every id: Id { result.has(id) == (old ids).has(id) }
-
-  ids.sort()
-  ids.dedup()
-  ids
-}
-
 // Returns the rows that have each exclusive name that no entry owns.
 fn AliasMap.claimants_in(self, rows: [Row<K, V>]) -> Map<K, List<Int>> {
   claim @indexes_claimants(rows, result)
@@ -142,12 +133,4 @@ fn go_together(rows: [Int], joins: [Id?]) -> Bool {
   claim result == are_together(rows, joins)
 
   rows.size == 1 or rows.all(at => joins[at] is not none and joins[at] == joins[rows[0]])
-}
-
-fn AliasMap.keys_of(self, ids: [Id]) -> List<K> {
-  proved require every id in ids { @by_id.has(id) }
-  claim result.size == ids.size
-  claim every at, id in ids { @is_key_of(result[at], id) and @owners.get(result[at]) == id }
-
-  ids.map(id => @at(id).key)
 }
