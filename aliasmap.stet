@@ -3,7 +3,20 @@
 
 pub module
 
-part ids, load, load_lemmas, load_terms, plan, refusal, rows, shifts, split, steps, terms
+part ids
+part load
+part load_lemmas
+part load_terms
+part merge
+part merge_lemmas
+part merge_terms
+part plan
+part refusal
+part rows
+part shifts
+part split
+part steps
+part terms
 
 import ./entry
 import ./name { Name, set_finds_alike }
@@ -299,108 +312,6 @@ pub fn AliasMap.remove(edit self, name: K) -> ignorable Entry<K, V> fails Refusa
   id = @resolve(name)
   if not @by_id[id].owns(name) { fail :only_nickname(name, @by_id[id].key) }
   @take_out(id)
-}
-
-// Folds the entry that `absorbed` reaches into the one that `kept` reaches, which keeps its key and
-// gains all the other's names. Its value becomes `combine(kept's value, absorbed's value)`. If
-// `combine` fails, nothing changes.
-pub fn AliasMap.merge<K: Key + Copy + Owned, V: Owned, E>(
-  edit self,
-  kept: K,
-  absorbed: K,
-  combine: fn(V, V) -> V fails E,
-) fails Refusal<K> | E {
-  claim if fails {
-    identical(self, old self)
-  } else {
-    (old self).picks_one(kept) and (old self).picks_one(absorbed)
-  }
-
-  claim if not (old self).picks_one(kept) {
-    fails Refusal(refusal) and (old self).cannot_pick(kept, refusal)
-  } else if not (old self).picks_one(absorbed) {
-    fails Refusal(refusal) and (old self).cannot_pick(absorbed, refusal)
-  }
-
-  claim every id, held in old @by_id {
-    if (old self).picks(kept, id) and (old self).picks(absorbed, id) {
-      fails :same_entry(key) and key == held.key
-    }
-  }
-
-  claim every a: Id, b: Id {
-    if succeeds and (old self).picks(kept, a) and (old self).picks(absorbed, b) {
-      @is_merge_of(old self, a, b)
-    }
-  }
-
-  claim every a: Id, b: Id {
-    if a != b
-        and (old self).picks(kept, a)
-        and (old self).picks(absorbed, b)
-        and combine((old @by_id)[a].value, (old @by_id)[b].value) returns combined {
-      succeeds and identical(@by_id[a].value, combined)
-    }
-  }
-
-  // Every name that reached either entry reaches the combined one, and no other name does.
-  claim every a: Id, b: Id, name: Name<K> {
-    if succeeds and (old self).picks(kept, a) and (old self).picks(absorbed, b) {
-      @reaches(name.raw, a) == ((old self).reaches(name.raw, a) or (old self).reaches(name.raw, b))
-    }
-  }
-
-  (id, other) = @resolve_two(kept, absorbed)
-  @at(id).value = combine(@at(id).value, @at(other).value)
-  _ = @absorb(id, other)
-}
-
-// Merges like `merge`, but copies neither value. `fold` edits the kept entry's value, and takes the
-// absorbed entry's. It can't fail, since there would be no way to undo what it had done.
-pub fn AliasMap.merge_in_place(edit self, kept: K, absorbed: K, fold: fn(edit V, take V))
-    fails Refusal<K> {
-  claim if fails {
-    identical(self, old self)
-  } else {
-    (old self).picks_one(kept) and (old self).picks_one(absorbed)
-  }
-
-  claim if not (old self).picks_one(kept) {
-    fails refusal and (old self).cannot_pick(kept, refusal)
-  } else if not (old self).picks_one(absorbed) {
-    fails refusal and (old self).cannot_pick(absorbed, refusal)
-  }
-
-  claim every id, held in old @by_id {
-    if (old self).picks(kept, id) and (old self).picks(absorbed, id) {
-      fails :same_entry(key) and key == held.key
-    }
-  }
-
-  claim every a: Id, b: Id {
-    if a != b and (old self).picks(kept, a) and (old self).picks(absorbed, b) {
-      succeeds and @is_merge_of(old self, a, b)
-    }
-  }
-
-  // Every name that reached either entry reaches the combined one, and no other name does.
-  claim every a: Id, b: Id, name: Name<K> {
-    if succeeds and (old self).picks(kept, a) and (old self).picks(absorbed, b) {
-      @reaches(name.raw, a) == ((old self).reaches(name.raw, a) or (old self).reaches(name.raw, b))
-    }
-  }
-
-  (id, other) = @resolve_two(kept, absorbed)
-  value = @absorb(id, other)
-  fold(edit @at(id).value, value)
-}
-
-// Returns the two different entries that a merge is about.
-fn AliasMap.resolve_two(self, kept: K, absorbed: K) -> (Id, Id) fails Refusal<K> {
-  id = @resolve(kept)
-  other = @resolve(absorbed)
-  if id == other { fail :same_entry(@at(id).key) }
-  (id, other)
 }
 
 // Resolves a name for `value`, which can't have claims. An importer that writes to the value has to

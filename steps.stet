@@ -145,25 +145,6 @@ fn AliasMap.take_out(edit self, id: Id) -> Entry<K, V> {
   removed
 }
 
-// Takes an entry out, gives all its names to the kept one, and returns its value.
-fn AliasMap.absorb(edit self, kept: Id, absorbed: Id) -> V {
-  proved require kept != absorbed and @by_id.has(kept) and @by_id.has(absorbed)
-  claim @is_merge_of(old self, kept, absorbed) and @next_id == old @next_id
-  claim identical(result, (old @by_id)[absorbed].value)
-  claim identical(@by_id[kept].value, (old @by_id)[kept].value)
-  claim every name: Name<K> { @owners.has(name.raw) == (old @owners).has(name.raw) }
-
-  removed = @take_out(absorbed)
-  @give_alias(kept, removed.key)
-  prove every name: Name<K> {
-    if removed.aliases.has(name.raw) { not @owners.has(name.raw) }
-  }
-
-  @give_aliases(kept, removed.aliases)
-  @give_nicknames(kept, removed.nicknames)
-  take removed.value
-}
-
 fn remove_keys<K: Key + Copy + Owned>(edit owners: Map<K, Id>, names: Set<K>) {
   claim every name: Name<K> {
     owners.get(name.raw) == if names.has(name.raw) { none } else { (old owners).get(name.raw) }

@@ -1,0 +1,40 @@
+// The terms that the claims about merges are written in. None of this is compiled.
+
+part of aliasmap
+
+// What a name is to a merged entry, given what it was to each of the two.
+spec fn merged_role(kept: Role?, absorbed: Role?) -> Role? {
+  match (kept, absorbed) {
+    (some(:key), _) => :key
+    (some(:alias), _) | (_, some(:key | :alias)) => :alias
+    (none, none) => none
+    else => :nickname
+  }
+}
+
+spec fn AliasMap.is_merge_of(self, before: AliasMap<K, V>, kept: Id, absorbed: Id) -> Bool {
+  @by_id.has(kept)
+    and not @by_id.has(absorbed)
+    and (every name: Name<K> {
+      @role(kept, name.raw)
+        == merged_role(before.role(kept, name.raw), before.role(absorbed, name.raw))
+    })
+    and every id: Id {
+      id == kept or id == absorbed or identical(@by_id.get(id), before.by_id.get(id))
+    }
+}
+
+// Whether each name is the same to each entry in both maps, and leads to the same entries.
+internal spec fn AliasMap.has_same_names_as(self, other: AliasMap<K, V>) -> Bool {
+  every name: Name<K>, id: Id {
+    @role(id, name.raw) == other.role(id, name.raw)
+      and @reaches(name.raw, id) == other.reaches(name.raw, id)
+  }
+}
+
+// Whether this map has the names that a merge by these two names should leave.
+internal spec fn AliasMap.has_merged(self, before: AliasMap<K, V>, kept: K, absorbed: K) -> Bool {
+  any a: Id, b: Id {
+    before.picks(kept, a) and before.picks(absorbed, b) and @is_merge_of(before, a, b)
+  }
+}
