@@ -15,6 +15,7 @@ part refusal
 part rows
 part shifts
 part split
+part split_terms
 part steps
 part terms
 
