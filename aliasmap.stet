@@ -20,7 +20,7 @@ part steps
 part terms
 
 import ./entry
-import ./name { Name, set_finds_alike }
+import ./variant_proofs { ProofName, set_finds_alike }
 import ./nicknames { Id, NicknameIndex }
 
 pub type Entry<K: Key + Copy + Owned, V: Owned> = entry.Entry<K, V>
@@ -49,18 +49,18 @@ spec fn are_in_step<K: Key + Copy + Owned, V: Owned>(
     // `owners` has each entry's exclusive names, and nothing else.
     and (every name, id in owners { by_id.has(id) and by_id[id].owns(name) })
     and (every id, held in by_id {
-      every name: Name<K> {
+      every name: ProofName<K> {
         if held.owns(name.raw) { owners.get(name.raw) == id }
       }
     })
     // `nicknames` has each entry's nicknames, hidden or not, and nothing else.
     and (every id: Id {
-      every name: Name<K> {
+      every name: ProofName<K> {
         nicknames.has(name.raw, id) == (by_id.has(id) and by_id[id].nicknames.has(name.raw))
       }
     })
     // No exclusive name belongs to two entries.
-    and every a: Id, b: Id, name: Name<K> {
+    and every a: Id, b: Id, name: ProofName<K> {
       if by_id.has(a) and by_id.has(b) and by_id[a].owns(name.raw) and by_id[b].owns(name.raw) {
         a == b
       }
@@ -160,7 +160,7 @@ pub fn AliasMap.insert(edit self, key: K, take value: V) fails Refusal<K> {
   claim if fails { identical(self, old self) } else { @is_same_but(old self, id) }
   claim if succeeds { @picks(key, id) and identical(@by_id[id].value, old value) }
   claim if succeeds {
-    every name: Name<K> {
+    every name: ProofName<K> {
       @role(id, name.raw) == if name.raw == key { :key } else { none }
     }
   }
@@ -218,7 +218,7 @@ pub fn AliasMap.promote(edit self, name: K) fails Refusal<K> {
   claim if fails refusal { (old self).cannot_pick(name, refusal) }
   claim every id: Id {
     if (old self).picks(name, id) {
-      succeeds and @changes_only_names_of(old self, id) and every other: Name<K> {
+      succeeds and @changes_only_names_of(old self, id) and every other: ProofName<K> {
         @role(id, other.raw)
           == if other.raw == name {
             :key
@@ -232,7 +232,7 @@ pub fn AliasMap.promote(edit self, name: K) fails Refusal<K> {
   }
 
   // Every name still leads where it did.
-  claim every other: Name<K>, id: Id {
+  claim every other: ProofName<K>, id: Id {
     @reaches(other.raw, id) == (old self).reaches(other.raw, id)
   }
 
@@ -307,7 +307,7 @@ pub fn AliasMap.remove(edit self, name: K) -> ignorable Entry<K, V> fails Refusa
 
   // Its exclusive names are free to use again.
   claim if succeeds {
-    every freed: Name<K> { not (result.owns(freed.raw) and @owners.has(freed.raw)) }
+    every freed: ProofName<K> { not (result.owns(freed.raw) and @owners.has(freed.raw)) }
   }
 
   id = @resolve(name)

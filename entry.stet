@@ -1,7 +1,7 @@
 // One value and its names. An entry knows nothing of other entries, so the rules that span them are
 // in aliasmap.stet.
 
-import ./name { Name, set_finds_alike }
+import ./variant_proofs { ProofName, set_finds_alike }
 
 // What a name is to an entry. A key or an alias is exclusive: no other entry has it as either.
 pub type Role = key | alias | nickname
@@ -47,12 +47,12 @@ pub fn Entry.owns(self, name: K) -> Bool {
 // A nickname becomes an alias, and the key stays the key.
 internal fn Entry.add_alias(edit self, name: K) {
   claim @key == old @key and identical(@value, old @value)
-  claim every other: Name<K> {
+  claim every other: ProofName<K> {
     @aliases.has(other.raw)
       == ((old @aliases).has(other.raw) or (other.raw == name and name != @key))
   }
 
-  claim every other: Name<K> {
+  claim every other: ProofName<K> {
     @nicknames.has(other.raw) == ((old @nicknames).has(other.raw) and other.raw != name)
   }
 
@@ -76,11 +76,11 @@ internal fn Entry.promote(edit self, name: K) {
 // Removes an alias or a nickname. The key is never removed.
 internal fn Entry.remove_name(edit self, name: K) {
   claim @key == old @key and identical(@value, old @value)
-  claim every other: Name<K> {
+  claim every other: ProofName<K> {
     @aliases.has(other.raw) == ((old @aliases).has(other.raw) and other.raw != name)
   }
 
-  claim every other: Name<K> {
+  claim every other: ProofName<K> {
     @nicknames.has(other.raw) == ((old @nicknames).has(other.raw) and other.raw != name)
   }
 

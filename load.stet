@@ -29,7 +29,7 @@ pub fn AliasMap.load(
 
   // Every exclusive name leads where it did, and all of a row's lead to one entry.
   claim @keeps_entries_of(before)
-  claim every row in old rows, name: Name<K> {
+  claim every row in old rows, name: ProofName<K> {
     if succeeds and row.owns(name.raw) {
       @owners.has(name.raw) and @owners.get(name.raw) == @owners.get(row.key)
     }
@@ -109,17 +109,17 @@ fn AliasMap.place_rows(
     invariant homes.size == at and @wastes_no_id(before)
     invariant @keeps_entries_of(before)
     invariant every i in 0..at { @by_id.has(homes[i]) and @is_home_of(given[i], homes[i]) }
-    invariant every i in 0..at, name: Name<K> {
+    invariant every i in 0..at, name: ProofName<K> {
       if given[i].owns(name.raw) { @owners.get(name.raw) == homes[i] }
     }
 
-    invariant every name: Name<K> {
+    invariant every name: ProofName<K> {
       if @owners.has(name.raw) {
         before.owners.has(name.raw) or any i in 0..at { given[i].owns(name.raw) }
       }
     }
 
-    invariant every name: Name<K>, id: Id {
+    invariant every name: ProofName<K>, id: Id {
       @has_name(id, name.raw)
         == (before.has_name(id, name.raw)
           or any i in 0..at { homes[i] == id and given[i].has(name.raw) })
@@ -143,7 +143,7 @@ fn AliasMap.place_rows(
 }
 
 fn AliasMap.add_row(edit self, take row: Row<K, V>) {
-  proved require every name: Name<K> { not (row.owns(name.raw) and @owners.has(name.raw)) }
+  proved require every name: ProofName<K> { not (row.owns(name.raw) and @owners.has(name.raw)) }
   spec made = old @next_id
   claim @has_placed(old self, old row, made) and @next_id == made + 1
   claim @is_key_of((old row).key, made) and identical(@by_id[made].value, (old row).value)
@@ -155,7 +155,7 @@ fn AliasMap.add_row(edit self, take row: Row<K, V>) {
 
 fn AliasMap.join_row(edit self, id: Id, take row: Row<K, V>, fold: fn(edit V, take V)) {
   proved require @by_id.has(id)
-  proved require every name: Name<K> {
+  proved require every name: ProofName<K> {
     if row.owns(name.raw) and @owners.has(name.raw) { @owners[name.raw] == id }
   }
 
@@ -170,24 +170,24 @@ fn AliasMap.give_names(edit self, id: Id, aliases: [K], nicknames: [K]) {
   proved require @by_id.has(id)
   proved require every alias in aliases { not @owners.has(alias) or @owners[alias] == id }
   claim @changes_only_names_of(old self, id) and @is_key_of((old @by_id)[id].key, id)
-  claim every name: Name<K> {
+  claim every name: ProofName<K> {
     @owners.get(name.raw)
       == if aliases.has(name.raw) { some(id) } else { (old @owners).get(name.raw) }
   }
 
-  claim every name: Name<K> {
+  claim every name: ProofName<K> {
     @has_name(id, name.raw)
       == ((old self).has_name(id, name.raw) or aliases.has(name.raw) or nicknames.has(name.raw))
   }
 
   for at, alias in aliases {
     invariant @changes_only_names_of(old self, id) and @is_key_of((old @by_id)[id].key, id)
-    invariant every name: Name<K> {
+    invariant every name: ProofName<K> {
       @owners.get(name.raw)
         == if aliases[..at].has(name.raw) { some(id) } else { (old @owners).get(name.raw) }
     }
 
-    invariant every name: Name<K> {
+    invariant every name: ProofName<K> {
       @has_name(id, name.raw) == ((old self).has_name(id, name.raw) or aliases[..at].has(name.raw))
     }
 
@@ -196,12 +196,12 @@ fn AliasMap.give_names(edit self, id: Id, aliases: [K], nicknames: [K]) {
 
   for at, nickname in nicknames {
     invariant @changes_only_names_of(old self, id) and @is_key_of((old @by_id)[id].key, id)
-    invariant every name: Name<K> {
+    invariant every name: ProofName<K> {
       @owners.get(name.raw)
         == if aliases.has(name.raw) { some(id) } else { (old @owners).get(name.raw) }
     }
 
-    invariant every name: Name<K> {
+    invariant every name: ProofName<K> {
       @has_name(id, name.raw)
         == ((old self).has_name(id, name.raw)
           or aliases.has(name.raw)

@@ -28,7 +28,7 @@ proof fn AliasMap.no_clash_can_be_placed(self, rows: [Row<K, V>], joins: [Id?]) 
     if joins[at] is some(id) { @matches(row, id) }
   }
 
-  prove every at in 0..rows.size, name: Name<K> {
+  prove every at in 0..rows.size, name: ProofName<K> {
     if rows[at].owns(name.raw) and @owners.has(name.raw) { @matches(rows[at], @owners[name.raw]) }
   }
 }
@@ -51,24 +51,24 @@ internal proof fn AliasMap.rows_are_kept(
   require every i in 0..rows.size, j in 0..i { built.is_older(rows[j].key, rows[i].key) }
   claim built.has_rows(rows)
 
-  prove every name: Name<K> { not empty.owners.has(name.raw) }
+  prove every name: ProofName<K> { not empty.owners.has(name.raw) }
   prove every i in 0..rows.size, j in 0..rows.size {
     if built.owners[rows[i].key] == built.owners[rows[j].key] { i == j }
   }
 
-  prove every row in rows, name: Name<K> {
+  prove every row in rows, name: ProofName<K> {
     (built.owners.get(name.raw) == built.owners[row.key]) == row.owns(name.raw)
   }
 
-  prove every row in rows, name: Name<K> {
+  prove every row in rows, name: ProofName<K> {
     built.has_name(built.owners[row.key], name.raw) == row.has(name.raw)
   }
 
-  prove every row in rows, name: Name<K> {
+  prove every row in rows, name: ProofName<K> {
     not row.aliases.has(row.key) and not (row.owns(name.raw) and row.nicknames.has(name.raw))
   }
 
-  prove every row in rows, name: Name<K> {
+  prove every row in rows, name: ProofName<K> {
     built.by_id[built.owners[row.key]].owns(name.raw) == row.owns(name.raw)
   }
 
@@ -82,17 +82,17 @@ internal proof fn AliasMap.same_rows_mirror(self, rows: [Row<K, V>], other: Alia
 
   @rows_list_owners(rows)
   other.rows_list_owners(rows)
-  prove every name: Name<K> { @owners.has(name.raw) == other.owners.has(name.raw) }
+  prove every name: ProofName<K> { @owners.has(name.raw) == other.owners.has(name.raw) }
   prove every row in rows { @is_twin(@owners[row.key], other, other.owners[row.key]) }
 }
 
 proof fn AliasMap.rows_list_owners(self, rows: [Row<K, V>]) {
   require @has_rows(rows)
-  claim every name: Name<K> {
+  claim every name: ProofName<K> {
     @owners.has(name.raw) == any row in rows { row.owns(name.raw) }
   }
 
-  claim every row in rows, name: Name<K> {
+  claim every row in rows, name: ProofName<K> {
     if row.owns(name.raw) { @owners.get(name.raw) == @owners.get(row.key) }
   }
 }

@@ -8,7 +8,7 @@ spec fn Row.owns(self, name: K) -> Bool { name == @key or @aliases.has(name) }
 spec fn Row.has(self, name: K) -> Bool { @owns(name) or @nicknames.has(name) }
 
 spec fn AliasMap.matches(self, row: Row<K, V>, id: Id) -> Bool {
-  any name: Name<K> { row.owns(name.raw) and @owners.get(name.raw) == id }
+  any name: ProofName<K> { row.owns(name.raw) and @owners.get(name.raw) == id }
 }
 
 // Whether the row matches this entry and no other.
@@ -35,7 +35,7 @@ spec fn AliasMap.is_contested(self, name: K, rows: [Row<K, V>]) -> Bool {
 // Whether the table has no clash.
 internal spec fn AliasMap.can_load(self, rows: [Row<K, V>]) -> Bool {
   (every row in rows { not @bridges(row) })
-    and every name: Name<K> { not @is_contested(name.raw, rows) }
+    and every name: ProofName<K> { not @is_contested(name.raw, rows) }
 }
 
 // Whether these are the entries that the rows join, with none for a row that doesn't join one.
@@ -88,7 +88,7 @@ spec fn is_ascending(numbers: [Int]) -> Bool {
 internal spec fn AliasMap.are_clashes(self, rows: [Row<K, V>], clashes: [Clash<K>]) -> Bool {
   (every clash in clashes { @is_clash(rows, clash) })
     and (every at, row in rows { not @bridges(row) or lists_row(clashes, at) })
-    and every name: Name<K> {
+    and every name: ProofName<K> {
       not @is_contested(name.raw, rows) or lists_name(clashes, name.raw)
     }
 }
@@ -106,7 +106,7 @@ spec fn AliasMap.indexes_claimants(self, rows: [Row<K, V>], claimants: Map<K, Li
   (every name, claiming in claimants {
     not @owners.has(name) and claiming.size > 0 and are_claimants(name, rows, claiming)
   })
-    and every at in 0..rows.size, name: Name<K> {
+    and every at in 0..rows.size, name: ProofName<K> {
       if rows[at].owns(name.raw) { @owners.has(name.raw) or claimants.has(name.raw) }
     }
 }
@@ -121,10 +121,10 @@ spec fn AliasMap.can_place(self, rows: [Row<K, V>], joins: [Id?]) -> Bool {
     and (every at in 0..rows.size, id: Id {
       if joins[at] == id { @by_id.has(id) }
     })
-    and (every at in 0..rows.size, name: Name<K> {
+    and (every at in 0..rows.size, name: ProofName<K> {
       if rows[at].owns(name.raw) and @owners.has(name.raw) { @owners.get(name.raw) == joins[at] }
     })
-    and every i in 0..rows.size, j in 0..i, name: Name<K> {
+    and every i in 0..rows.size, j in 0..i, name: ProofName<K> {
       if rows[i].owns(name.raw) and rows[j].owns(name.raw) {
         joins[i] is not none and joins[i] == joins[j]
       }
@@ -144,11 +144,11 @@ spec fn AliasMap.has_name(self, id: Id, name: K) -> Bool { @role(id, name) is no
 spec fn AliasMap.has_placed(self, before: AliasMap<K, V>, row: Row<K, V>, id: Id) -> Bool {
   @is_same_but(before, id)
     and @by_id.has(id)
-    and (every name: Name<K> {
+    and (every name: ProofName<K> {
       @owners.get(name.raw)
         == if row.owns(name.raw) { some(id) } else { before.owners.get(name.raw) }
     })
-    and every name: Name<K> {
+    and every name: ProofName<K> {
       @has_name(id, name.raw) == (before.has_name(id, name.raw) or row.has(name.raw))
     }
 }
@@ -165,12 +165,12 @@ spec fn AliasMap.keeps_entries_of(self, before: AliasMap<K, V>) -> Bool {
 // Whether each entry has just the names that it had and those of the rows that went to it, and owns
 // just the ones that were exclusive in either.
 spec fn AliasMap.has_names_of(self, before: AliasMap<K, V>, rows: [Row<K, V>]) -> Bool {
-  (every name: Name<K>, id: Id {
+  (every name: ProofName<K>, id: Id {
     (@owners.get(name.raw) == id)
       == (before.owners.get(name.raw) == id
         or any row in rows { @is_home_of(row, id) and row.owns(name.raw) })
   })
-    and every name: Name<K>, id: Id {
+    and every name: ProofName<K>, id: Id {
       @has_name(id, name.raw)
         == (before.has_name(id, name.raw)
           or any row in rows { @is_home_of(row, id) and row.has(name.raw) })
@@ -212,7 +212,7 @@ spec fn are_together(rows: [Int], joins: [Id?]) -> Bool {
 
 // Whether the row has just the entry's names, in the same roles, and its value.
 spec fn Row.describes(self, held: Entry<K, V>) -> Bool {
-  @key == held.key and identical(@value, held.value) and every name: Name<K> {
+  @key == held.key and identical(@value, held.value) and every name: ProofName<K> {
     @aliases.has(name.raw) == held.aliases.has(name.raw)
       and @nicknames.has(name.raw) == held.nicknames.has(name.raw)
   }
@@ -235,7 +235,7 @@ internal spec fn AliasMap.is_mirrored_in(self, other: AliasMap<K, V>) -> Bool {
   (every id, held in @by_id {
     other.owners.get(held.key) is some(twin) and @is_twin(id, other, twin)
   })
-    and every a: Name<K>, b: Name<K> {
+    and every a: ProofName<K>, b: ProofName<K> {
       if @is_older(a.raw, b.raw) { other.is_older(a.raw, b.raw) }
     }
 }
@@ -244,7 +244,7 @@ spec fn AliasMap.is_twin(self, id: Id, other: AliasMap<K, V>, twin: Id) -> Bool 
   @by_id.has(id)
     and other.by_id.has(twin)
     and identical(@by_id[id].value, other.by_id[twin].value)
-    and every name: Name<K> {
+    and every name: ProofName<K> {
       @role(id, name.raw) == other.role(twin, name.raw)
         and @reaches(name.raw, id) == other.reaches(name.raw, twin)
     }

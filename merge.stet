@@ -45,7 +45,7 @@ pub fn AliasMap.merge<K: Key + Copy + Owned, V: Owned, E>(
   }
 
   // Every name that reached either entry reaches the combined one, and no other name does.
-  claim every a: Id, b: Id, name: Name<K> {
+  claim every a: Id, b: Id, name: ProofName<K> {
     if succeeds and (old self).picks(kept, a) and (old self).picks(absorbed, b) {
       @reaches(name.raw, a) == ((old self).reaches(name.raw, a) or (old self).reaches(name.raw, b))
     }
@@ -85,7 +85,7 @@ pub fn AliasMap.merge_in_place(edit self, kept: K, absorbed: K, fold: fn(edit V,
   }
 
   // Every name that reached either entry reaches the combined one, and no other name does.
-  claim every a: Id, b: Id, name: Name<K> {
+  claim every a: Id, b: Id, name: ProofName<K> {
     if succeeds and (old self).picks(kept, a) and (old self).picks(absorbed, b) {
       @reaches(name.raw, a) == ((old self).reaches(name.raw, a) or (old self).reaches(name.raw, b))
     }
@@ -110,11 +110,11 @@ fn AliasMap.absorb(edit self, kept: Id, absorbed: Id) -> V {
   claim @is_merge_of(old self, kept, absorbed) and @next_id == old @next_id
   claim identical(result, (old @by_id)[absorbed].value)
   claim identical(@by_id[kept].value, (old @by_id)[kept].value)
-  claim every name: Name<K> { @owners.has(name.raw) == (old @owners).has(name.raw) }
+  claim every name: ProofName<K> { @owners.has(name.raw) == (old @owners).has(name.raw) }
 
   removed = @take_out(absorbed)
   @give_alias(kept, removed.key)
-  prove every name: Name<K> {
+  prove every name: ProofName<K> {
     if removed.aliases.has(name.raw) { not @owners.has(name.raw) }
   }
 

@@ -15,7 +15,7 @@ spec fn merged_role(kept: Role?, absorbed: Role?) -> Role? {
 spec fn AliasMap.is_merge_of(self, before: AliasMap<K, V>, kept: Id, absorbed: Id) -> Bool {
   @by_id.has(kept)
     and not @by_id.has(absorbed)
-    and (every name: Name<K> {
+    and (every name: ProofName<K> {
       @role(kept, name.raw)
         == merged_role(before.role(kept, name.raw), before.role(absorbed, name.raw))
     })
@@ -26,7 +26,7 @@ spec fn AliasMap.is_merge_of(self, before: AliasMap<K, V>, kept: Id, absorbed: I
 
 // Whether each name is the same to each entry in both maps, and leads to the same entries.
 internal spec fn AliasMap.has_same_names_as(self, other: AliasMap<K, V>) -> Bool {
-  every name: Name<K>, id: Id {
+  every name: ProofName<K>, id: Id {
     @role(id, name.raw) == other.role(id, name.raw)
       and @reaches(name.raw, id) == other.reaches(name.raw, id)
   }

@@ -1,6 +1,6 @@
 // Finds the entries that have a nickname.
 
-import ./name { Name, map_finds_alike }
+import ./variant_proofs { ProofName, map_finds_alike }
 
 // Entries are numbered as they're made, and a number is never used again. The indexes hold these
 // and not keys, so they don't have to change when an entry's key does.
@@ -32,7 +32,7 @@ pub fn NicknameIndex.sharers_of(self, name: K) -> List<Id> {
 }
 
 pub fn NicknameIndex.add(edit self, name: K, id: Id) {
-  claim every each_name: Name<K>, other: Id {
+  claim every each_name: ProofName<K>, other: Id {
     @has(each_name.raw, other)
       == ((old self).has(each_name.raw, other) or (each_name.raw == name and other == id))
   }
@@ -41,7 +41,7 @@ pub fn NicknameIndex.add(edit self, name: K, id: Id) {
 }
 
 pub fn NicknameIndex.remove(edit self, name: K, id: Id) {
-  claim every each_name: Name<K>, other: Id {
+  claim every each_name: ProofName<K>, other: Id {
     @has(each_name.raw, other)
       == ((old self).has(each_name.raw, other) and not (each_name.raw == name and other == id))
   }
@@ -53,20 +53,20 @@ pub fn NicknameIndex.remove(edit self, name: K, id: Id) {
 }
 
 pub fn NicknameIndex.remove_all(edit self, names: Set<K>, id: Id) {
-  claim every name: Name<K>, other: Id {
+  claim every name: ProofName<K>, other: Id {
     @has(name.raw, other)
       == ((old self).has(name.raw, other) and not (other == id and names.has(name.raw)))
   }
 
   for name in names {
-    invariant every each_name: Name<K>, other: Id {
+    invariant every each_name: ProofName<K>, other: Id {
       @has(each_name.raw, other)
         == ((old self).has(each_name.raw, other)
           and not (other == id and names.has(each_name.raw) and not _rest.has(each_name.raw)))
     }
 
     // For a variant of one case.
-    prove every other: Name<K> {
+    prove every other: ProofName<K> {
       if other.raw == name { not _rest.without(name).has(other.raw) }
     }
 

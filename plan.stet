@@ -85,7 +85,7 @@ fn AliasMap.claimants_in(self, rows: [Row<K, V>]) -> Map<K, List<Int>> {
 
   names = rows.map(row => @unowned_names(row))
   claimants = rows_by_name(names)
-  prove every at in 0..rows.size, name: Name<K> {
+  prove every at in 0..rows.size, name: ProofName<K> {
     names[at].has(name.raw) == (rows[at].owns(name.raw) and not @owners.has(name.raw))
   }
 
@@ -94,7 +94,7 @@ fn AliasMap.claimants_in(self, rows: [Row<K, V>]) -> Map<K, List<Int>> {
 }
 
 fn AliasMap.unowned_names(self, row: Row<K, V>) -> List<K> {
-  claim every name: Name<K> {
+  claim every name: ProofName<K> {
     result.has(name.raw) == (row.owns(name.raw) and not @owners.has(name.raw))
   }
 
@@ -109,14 +109,14 @@ fn AliasMap.contests(
 ) -> List<Clash<K>> {
   proved require @are_joins(rows, joins) and @indexes_claimants(rows, claimants)
   claim every clash in result { @is_clash(rows, clash) }
-  claim every name: Name<K> {
+  claim every name: ProofName<K> {
     not @is_contested(name.raw, rows) or lists_name(result, name.raw)
   }
 
   var contests = List<Clash<K>>()
   for name, claiming in claimants {
     invariant every clash in contests { @is_clash(rows, clash) }
-    invariant every other: Name<K> {
+    invariant every other: ProofName<K> {
       if @is_contested(other.raw, rows) { _rest.has(other.raw) or lists_name(contests, other.raw) }
     }
 

@@ -11,7 +11,7 @@ pub data Row<K: Key + Copy + Owned, V: Owned> {
 }
 
 fn Row.exclusive_names(self) -> List<K> {
-  claim every name: Name<K> { result.has(name.raw) == @owns(name.raw) }
+  claim every name: ProofName<K> { result.has(name.raw) == @owns(name.raw) }
 
   [@key] + @aliases
 }
@@ -22,7 +22,7 @@ fn Row.names(self) -> List<K> { @exclusive_names() + @nicknames }
 // the order that they first appear.
 fn rows_by_name<K: Key + Copy + Owned>(names_by_row: [List<K>]) -> Map<K, List<Int>> {
   claim every _, rows in result { rows.size > 0 and is_ascending(rows) }
-  claim every name: Name<K>, at: Int {
+  claim every name: ProofName<K>, at: Int {
     is_indexed(result, name.raw, at)
       == (0 <= at < names_by_row.size and names_by_row[at].has(name.raw))
   }
@@ -30,13 +30,13 @@ fn rows_by_name<K: Key + Copy + Owned>(names_by_row: [List<K>]) -> Map<K, List<I
   var index = Map<K, List<Int>>()
   for at, names in names_by_row {
     invariant every _, rows in index { rows.size > 0 and is_ascending(rows) }
-    invariant every name: Name<K>, row: Int {
+    invariant every name: ProofName<K>, row: Int {
       is_indexed(index, name.raw, row) == (0 <= row < at and names_by_row[row].has(name.raw))
     }
 
     for done, name in names {
       invariant every _, rows in index { rows.size > 0 and is_ascending(rows) }
-      invariant every other: Name<K>, row: Int {
+      invariant every other: ProofName<K>, row: Int {
         is_indexed(index, other.raw, row)
           == ((0 <= row < at and names_by_row[row].has(other.raw))
             or (row == at and names[..done].has(other.raw)))
@@ -53,7 +53,7 @@ fn index_name<K: Key + Copy + Owned>(edit index: Map<K, List<Int>>, name: K, at:
   proved require every _, rows in index { rows.size > 0 and is_ascending(rows) }
   proved require every row: Int { row <= at or not is_indexed(index, name, row) }
   claim every _, rows in index { rows.size > 0 and is_ascending(rows) }
-  claim every other: Name<K>, row: Int {
+  claim every other: ProofName<K>, row: Int {
     is_indexed(index, other.raw, row)
       == (is_indexed(old index, other.raw, row) or (other.raw == name and row == at))
   }

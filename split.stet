@@ -39,7 +39,7 @@ pub fn AliasMap.split(edit self, name: K, take parts: List<Part<K, V>>) -> ignor
   }
 
   // Every name that reached the entry reaches the parts that it was dealt to, and there is one.
-  claim every id: Id, other: Name<K> {
+  claim every id: Id, other: ProofName<K> {
     if succeeds and (old self).picks(name, id) and (old self).reaches(other.raw, id) {
       (any part in old parts { part.has(other.raw) })
         and every at, part in old parts { @reaches(other.raw, first + at) == part.has(other.raw) }
@@ -47,7 +47,7 @@ pub fn AliasMap.split(edit self, name: K, take parts: List<Part<K, V>>) -> ignor
   }
 
   // If it went to several parts, it picks no entry, so looking it up is ambiguous.
-  claim every id: Id, other: Name<K> {
+  claim every id: Id, other: ProofName<K> {
     if succeeds
         and (old self).picks(name, id)
         and (old self).reaches(other.raw, id)
@@ -57,13 +57,13 @@ pub fn AliasMap.split(edit self, name: K, take parts: List<Part<K, V>>) -> ignor
   }
 
   // No shared name picks a part, even if it's a nickname that was hidden.
-  claim every at in 0..(old parts).size, other: Name<K> {
+  claim every at in 0..(old parts).size, other: ProofName<K> {
     if succeeds and is_dealt_to_several(other.raw, old parts) { not @picks(other.raw, first + at) }
   }
 
   // No other entry loses an exclusive name.
   claim every id, held in old @by_id {
-    every other: Name<K> {
+    every other: ProofName<K> {
       if held.owns(other.raw) and not (old self).picks(name, id) { @owners.get(other.raw) == id }
     }
   }
@@ -73,18 +73,18 @@ pub fn AliasMap.split(edit self, name: K, take parts: List<Part<K, V>>) -> ignor
 
   whole = @take_out(id)
   @add_parts(whole, shared, parts)
-  prove every other: Name<K> {
+  prove every other: ProofName<K> {
     if (old self).reaches(other.raw, id) and not whole.owns(other.raw) {
       not @owners.has(other.raw)
     }
   }
 
   // No part owns a shared name. So if it reaches one, it also reaches the two that share it.
-  prove every at in 0..(old parts).size, other: Name<K> {
+  prove every at in 0..(old parts).size, other: ProofName<K> {
     if is_dealt_to_several(other.raw, old parts) { not @by_id[first + at].owns(other.raw) }
   }
 
-  prove every other: Name<K> {
+  prove every other: ProofName<K> {
     if is_dealt_to_several(other.raw, old parts) and not @owners.has(other.raw) {
       not @picks_one(other.raw)
     }
@@ -100,15 +100,15 @@ data Dealt<K: Key + Copy + Owned> { keys: Set<K>, listed: Set<K>, shared: Set<K>
 fn Dealt.has(self, name: K) -> Bool { @keys.has(name) or @listed.has(name) }
 
 fn Dealt.add<K: Key + Copy + Owned, V: Owned>(edit self, whole: Entry<K, V>, part: Part<K, V>) {
-  claim every name: Name<K> {
+  claim every name: ProofName<K> {
     @keys.has(name.raw) == ((old @keys).has(name.raw) or name.raw == part.key)
   }
 
-  claim every name: Name<K> {
+  claim every name: ProofName<K> {
     @listed.has(name.raw) == ((old @listed).has(name.raw) or part.names.has(name.raw))
   }
 
-  claim every name: Name<K> {
+  claim every name: ProofName<K> {
     @shared.has(name.raw)
       == ((old @shared).has(name.raw)
         or (part.names.has(name.raw) and (old @listed).has(name.raw) and whole.owns(name.raw)))
@@ -116,7 +116,7 @@ fn Dealt.add<K: Key + Copy + Owned, V: Owned>(edit self, whole: Entry<K, V>, par
 
   // This comes first, so that a name isn't shared just because one part lists it twice.
   for at, name in part.names {
-    invariant every other: Name<K> {
+    invariant every other: ProofName<K> {
       @shared.has(other.raw)
         == ((old @shared).has(other.raw)
           or (part.names[..at].has(other.raw) and @listed.has(other.raw) and whole.owns(other.raw)))
@@ -142,22 +142,22 @@ fn AliasMap.check_deal(self, whole: Entry<K, V>, parts: [Part<K, V>]) -> Set<K> 
   claim succeeds == @is_fair_deal(whole, parts)
   claim if fails refusal { @is_fault_of_deal(whole, parts, refusal) }
   claim if succeeds {
-    every name: Name<K> {
+    every name: ProofName<K> {
       result.has(name.raw) == (whole.owns(name.raw) and is_dealt_to_several(name.raw, parts))
     }
   }
 
   var dealt = Dealt<K> { keys: Set(), listed: Set(), shared: Set() }
   for at, part in parts {
-    invariant every name: Name<K> {
+    invariant every name: ProofName<K> {
       dealt.keys.has(name.raw) == any i in 0..at { parts[i].key == name.raw }
     }
 
-    invariant every name: Name<K> {
+    invariant every name: ProofName<K> {
       dealt.listed.has(name.raw) == any i in 0..at { parts[i].names.has(name.raw) }
     }
 
-    invariant every name: Name<K> {
+    invariant every name: ProofName<K> {
       dealt.shared.has(name.raw)
         == (whole.owns(name.raw) and is_dealt_to_several(name.raw, parts[..at]))
     }
@@ -170,7 +170,7 @@ fn AliasMap.check_deal(self, whole: Entry<K, V>, parts: [Part<K, V>]) -> Set<K> 
   }
 
   // An importer's release needs this step for some types of name.
-  prove every name: Name<K> {
+  prove every name: ProofName<K> {
     dealt.has(name.raw) == any part in parts { part.has(name.raw) }
   }
 
@@ -181,7 +181,7 @@ fn AliasMap.check_deal(self, whole: Entry<K, V>, parts: [Part<K, V>]) -> Set<K> 
 fn check_all_dealt<K: Key + Copy + Owned, V: Owned>(whole: Entry<K, V>, dealt: Dealt<K>)
     fails Refusal<K> {
   claim if succeeds {
-    every name: Name<K> { whole.role_of(name.raw) is none or dealt.has(name.raw) }
+    every name: ProofName<K> { whole.role_of(name.raw) is none or dealt.has(name.raw) }
   }
 
   claim if fails refusal {
@@ -252,16 +252,16 @@ fn AliasMap.add_parts(edit self, whole: Entry<K, V>, shared: Set<K>, take parts:
   }
 
   proved require shares_no_key(parts)
-  proved require every name: Name<K> {
+  proved require every name: ProofName<K> {
     shared.has(name.raw) == (is_exclusive(whole, name.raw) and is_dealt_to_several(name.raw, parts))
   }
 
-  proved require every name: Name<K> {
+  proved require every name: ProofName<K> {
     not (is_exclusive(whole, name.raw) and @owners.has(name.raw))
   }
 
   spec first = old @next_id
-  claim every name: Name<K> {
+  claim every name: ProofName<K> {
     if @owners.has(name.raw) {
       (old @owners).has(name.raw)
         or any part in old parts { part.owns(name.raw, whole, shared.has(name.raw)) }
@@ -277,7 +277,7 @@ fn AliasMap.add_parts(edit self, whole: Entry<K, V>, shared: Set<K>, take parts:
   for at, part in take parts {
     invariant @next_id == first + at
     invariant every i in 0..at { @has_part(first + i, (old parts)[i], whole, old parts) }
-    invariant every name: Name<K> {
+    invariant every name: ProofName<K> {
       if @owners.has(name.raw) and not (old @owners).has(name.raw) {
         any i in 0..at { (old parts)[i].owns(name.raw, whole, shared.has(name.raw)) }
       }
@@ -288,17 +288,17 @@ fn AliasMap.add_parts(edit self, whole: Entry<K, V>, shared: Set<K>, take parts:
 }
 
 fn AliasMap.add_part(edit self, whole: Entry<K, V>, shared: Set<K>, take part: Part<K, V>) {
-  proved require every name: Name<K> {
+  proved require every name: ProofName<K> {
     not (part.owns(name.raw, whole, shared.has(name.raw)) and @owners.has(name.raw))
   }
 
   claim @by_id.has(old @next_id) and identical(@by_id[old @next_id].value, (old part).value)
-  claim every name: Name<K> {
+  claim every name: ProofName<K> {
     @role(old @next_id, name.raw) == (old part).role_of(name.raw, whole, shared.has(name.raw))
   }
 
   claim @is_same_but(old self, old @next_id) and @next_id == old @next_id + 1
-  claim every name: Name<K> {
+  claim every name: ProofName<K> {
     if @owners.has(name.raw) {
       (old @owners).has(name.raw) or (old part).owns(name.raw, whole, shared.has(name.raw))
     }
@@ -310,7 +310,7 @@ fn AliasMap.add_part(edit self, whole: Entry<K, V>, shared: Set<K>, take part: P
   for at, name in names {
     invariant @is_same_but(old self, id) and @next_id == id + 1
     invariant @by_id.has(id) and identical(@by_id[id].value, before.value)
-    invariant every other: Name<K> {
+    invariant every other: ProofName<K> {
       @role(id, other.raw)
         == if other.raw == key or names[..at].has(other.raw) {
           before.role_of(other.raw, whole, shared.has(other.raw))
@@ -319,14 +319,14 @@ fn AliasMap.add_part(edit self, whole: Entry<K, V>, shared: Set<K>, take part: P
         }
     }
 
-    invariant every other: Name<K> {
+    invariant every other: ProofName<K> {
       if @owners.has(other.raw) and not (old @owners).has(other.raw) {
         @owners[other.raw] == id and before.owns(other.raw, whole, shared.has(other.raw))
       }
     }
 
     // Without this step, an importer's release needs a long search.
-    prove every other: Name<K> {
+    prove every other: ProofName<K> {
       names[..at + 1].has(other.raw) == (other.raw == name or names[..at].has(other.raw))
     }
 

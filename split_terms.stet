@@ -42,7 +42,7 @@ spec fn AliasMap.has_part(
   whole: Entry<K, V>,
   parts: [Part<K, V>],
 ) -> Bool {
-  @by_id.has(id) and identical(@by_id[id].value, part.value) and every name: Name<K> {
+  @by_id.has(id) and identical(@by_id[id].value, part.value) and every name: ProofName<K> {
     @role(id, name.raw) == part.role_of(name.raw, whole, is_dealt_to_several(name.raw, parts))
   }
 }
@@ -57,7 +57,7 @@ spec fn AliasMap.is_fair_part(self, whole: Entry<K, V>, part: Part<K, V>) -> Boo
 // Each part is fair, they have all of the entry's names, and none has another's key.
 spec fn AliasMap.is_fair_deal(self, whole: Entry<K, V>, parts: [Part<K, V>]) -> Bool {
   (every part in parts { @is_fair_part(whole, part) })
-    and (every name: Name<K> {
+    and (every name: ProofName<K> {
       whole.role_of(name.raw) is none or any part in parts { part.has(name.raw) }
     })
     and shares_no_key(parts)

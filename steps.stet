@@ -8,12 +8,12 @@ fn AliasMap.add_entry(edit self, key: K, take value: V) -> Id {
   proved require not @owners.has(key)
   claim result == old @next_id and @next_id == result + 1 and @is_same_but(old self, result)
   claim @by_id.has(result) and identical(@by_id[result].value, old value)
-  claim every name: Name<K> {
+  claim every name: ProofName<K> {
     @owners.get(name.raw)
       == if name.raw == key { some(result) } else { (old @owners).get(name.raw) }
   }
 
-  claim every name: Name<K> {
+  claim every name: ProofName<K> {
     @role(result, name.raw) == if name.raw == key { :key } else { none }
   }
 
@@ -33,12 +33,12 @@ fn AliasMap.out_of_ids(self) -> never {
 
 fn AliasMap.give_alias(edit self, id: Id, alias: K) {
   proved require @by_id.has(id) and (not @owners.has(alias) or @owners[alias] == id)
-  claim every name: Name<K> {
+  claim every name: ProofName<K> {
     @owners.get(name.raw) == if name.raw == alias { some(id) } else { (old @owners).get(name.raw) }
   }
 
   claim @changes_only_names_of(old self, id)
-  claim every name: Name<K> {
+  claim every name: ProofName<K> {
     @role(id, name.raw)
       == if name.raw == alias and name.raw != @by_id[id].key {
         :alias
@@ -55,7 +55,7 @@ fn AliasMap.give_alias(edit self, id: Id, alias: K) {
 fn AliasMap.give_nickname(edit self, id: Id, nickname: K) {
   proved require @by_id.has(id)
   claim @changes_only_names_of(old self, id)
-  claim every name: Name<K> {
+  claim every name: ProofName<K> {
     @role(id, name.raw)
       == if name.raw == nickname and (old self).role(id, name.raw) is none {
         :nickname
@@ -69,24 +69,24 @@ fn AliasMap.give_nickname(edit self, id: Id, nickname: K) {
 
 fn AliasMap.give_aliases(edit self, id: Id, aliases: Set<K>) {
   proved require @by_id.has(id) and every alias in aliases { not @owners.has(alias) }
-  claim every name: Name<K> {
+  claim every name: ProofName<K> {
     @owners.has(name.raw) == (aliases.has(name.raw) or (old @owners).has(name.raw))
   }
 
   claim @changes_only_names_of(old self, id)
-  claim every name: Name<K> {
+  claim every name: ProofName<K> {
     @role(id, name.raw)
       == if aliases.has(name.raw) { :alias } else { (old self).role(id, name.raw) }
   }
 
   for alias in aliases {
-    invariant every name: Name<K> {
+    invariant every name: ProofName<K> {
       @owners.has(name.raw)
         == ((aliases.has(name.raw) and not _rest.has(name.raw)) or (old @owners).has(name.raw))
     }
 
     invariant @changes_only_names_of(old self, id)
-    invariant every name: Name<K> {
+    invariant every name: ProofName<K> {
       @role(id, name.raw)
         == if aliases.has(name.raw) and not _rest.has(name.raw) {
           :alias
@@ -105,7 +105,7 @@ fn AliasMap.give_nicknames(edit self, id: Id, names: Set<K>) {
   proved require @by_id.has(id)
   claim identical(@owners, old @owners)
   claim @changes_only_names_of(old self, id)
-  claim every name: Name<K> {
+  claim every name: ProofName<K> {
     @role(id, name.raw)
       == if names.has(name.raw) and (old self).role(id, name.raw) is none {
         :nickname
@@ -115,7 +115,7 @@ fn AliasMap.give_nicknames(edit self, id: Id, names: Set<K>) {
   }
 
   for nickname in names {
-    invariant every name: Name<K> {
+    invariant every name: ProofName<K> {
       @role(id, name.raw)
         == if names.has(name.raw)
             and not _rest.has(name.raw)
@@ -134,7 +134,7 @@ fn AliasMap.take_out(edit self, id: Id) -> Entry<K, V> {
   proved require @by_id.has(id)
   claim identical(result, (old @by_id)[id])
   claim not @by_id.has(id) and @is_same_but(old self, id) and @next_id == old @next_id
-  claim every name: Name<K> {
+  claim every name: ProofName<K> {
     @owners.has(name.raw) == ((old @owners).has(name.raw) and not result.owns(name.raw))
   }
 
@@ -146,12 +146,12 @@ fn AliasMap.take_out(edit self, id: Id) -> Entry<K, V> {
 }
 
 fn remove_keys<K: Key + Copy + Owned>(edit owners: Map<K, Id>, names: Set<K>) {
-  claim every name: Name<K> {
+  claim every name: ProofName<K> {
     owners.get(name.raw) == if names.has(name.raw) { none } else { (old owners).get(name.raw) }
   }
 
   for name in names {
-    invariant every other: Name<K> {
+    invariant every other: ProofName<K> {
       owners.get(other.raw)
         == if names.has(other.raw) and not _rest.has(other.raw) {
           none

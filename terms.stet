@@ -88,7 +88,7 @@ spec fn AliasMap.changes_only_names_of(self, before: AliasMap<K, V>, id: Id) -> 
 spec fn AliasMap.changes_only_name(self, before: AliasMap<K, V>, id: Id, name: K) -> Bool {
   @changes_only_names_of(before, id)
     and @by_id[id].key == before.by_id[id].key
-    and every other: Name<K> {
+    and every other: ProofName<K> {
       other.raw == name or @role(id, other.raw) == before.role(id, other.raw)
     }
 }
@@ -105,7 +105,7 @@ internal spec fn AliasMap.changes_only_value(
       @is_same_but(before, id)
         and @by_id.has(id)
         and identical(@by_id[id].value, value)
-        and every other: Name<K> { @role(id, other.raw) == before.role(id, other.raw) }
+        and every other: ProofName<K> { @role(id, other.raw) == before.role(id, other.raw) }
     }
   }
 }

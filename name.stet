@@ -1,20 +1,0 @@
-// What the proofs need in order to hold for any variant as the type of name.
-
-// Write `every name: Name<K>`, and never `every name: K`. They say the same, but if K is a variant
-// of up to 64 cases, the prover tries the second at each case in turn. Most proofs then run out of
-// steps, and with them the release of any importer that relies on one.
-pub data Name<K: Key + Copy + Owned> { raw: K }
-
-// These two say that equal names are found alike. The prover knows that already, unless K is a
-// variant of one case.
-pub proof fn set_finds_alike<K: Key + Copy + Owned>(names: Set<K>, name: K) {
-  claim every other: Name<K> {
-    if other.raw == name { names.has(other.raw) == names.has(name) }
-  }
-}
-
-pub proof fn map_finds_alike<K: Key + Copy + Owned, V: Owned>(map: Map<K, V>, name: K) {
-  claim every other: Name<K> {
-    if other.raw == name { identical(map.get(other.raw), map.get(name)) }
-  }
-}
