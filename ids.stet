@@ -20,15 +20,12 @@ fn AliasMap.resolve(self, name: K) -> Id fails Refusal<K> {
     else => {
       // It reaches two different entries, so it picks neither.
       prove ids[0] != ids[1] and @reaches(name, ids[0]) and @reaches(name, ids[1])
-      keys = ids.map(id => @at(id).key)
-
-      // Each key leads back to its own id, so the keys have the ids' order.
-      prove every i, id in ids { @is_key_of(keys[i], id) and @owners.get(keys[i]) == id }
-      fail :ambiguous(name, keys)
+      fail :ambiguous(name, @keys_of(ids))
     }
   }
 }
 
+// Returns the entries' preferred keys, in the order given.
 fn AliasMap.keys_of(self, ids: [Id]) -> List<K> {
   proved require every id in ids { @by_id.has(id) }
   claim result.size == ids.size

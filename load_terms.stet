@@ -54,19 +54,11 @@ spec fn AliasMap.is_join(self, row: Row<K, V>, join: Id?) -> Bool {
 // Whether the table really has this clash, with just these keys or rows, in order.
 spec fn AliasMap.is_clash(self, rows: [Row<K, V>], clash: Clash<K>) -> Bool {
   match clash {
-    :bridges(at, keys) =>
-      0 <= at < rows.size and @bridges(rows[at]) and @are_matches(rows[at], keys)
+    :bridges(at, keys) => 0 <= at < rows.size
+      and @bridges(rows[at])
+      and @are_keys_where(keys, id => @matches(rows[at], id))
     :contested(name, claiming) => @is_contested(name, rows) and are_claimants(name, rows, claiming)
   }
-}
-
-// Whether these are the preferred keys of just the entries that the row matches, oldest first.
-spec fn AliasMap.are_matches(self, row: Row<K, V>, keys: [K]) -> Bool {
-  (every key in keys {
-    @owners.has(key) and @is_key_of(key, @owners[key]) and @matches(row, @owners[key])
-  })
-    and (every id, held in @by_id { not @matches(row, id) or keys.has(held.key) })
-    and every i in 0..keys.size, j in 0..i { @is_older(keys[j], keys[i]) }
 }
 
 // Whether these number just the rows that have the name as a key or an alias, in order.

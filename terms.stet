@@ -43,12 +43,12 @@ spec fn AliasMap.is_key_of(self, key: K, id: Id) -> Bool {
   @by_id.has(id) and @by_id[id].key == key
 }
 
-// Whether these are the preferred keys of just the entries that a name reaches, oldest first.
-spec fn AliasMap.are_candidates(self, name: K, keys: [K]) -> Bool {
+// Whether these are the preferred keys of just the entries that pass a test, oldest first.
+spec fn AliasMap.are_keys_where(self, keys: [K], passes: fn(Id) -> Bool) -> Bool {
   (every key in keys {
-    @owners.has(key) and @is_key_of(key, @owners[key]) and @reaches(name, @owners[key])
+    @owners.has(key) and @is_key_of(key, @owners[key]) and passes(@owners[key])
   })
-    and (every id, held in @by_id { not @reaches(name, id) or keys.has(held.key) })
+    and (every id, held in @by_id { not passes(id) or keys.has(held.key) })
     and every i in 0..keys.size, j in 0..i { @is_older(keys[j], keys[i]) }
 }
 
@@ -56,7 +56,8 @@ spec fn AliasMap.are_candidates(self, name: K, keys: [K]) -> Bool {
 internal spec fn AliasMap.cannot_pick(self, name: K, refusal: Refusal<K>) -> Bool {
   match refusal {
     :unknown(given) => given == name and every id: Id { not @reaches(name, id) }
-    :ambiguous(given, keys) => given == name and keys.size >= 2 and @are_candidates(name, keys)
+    :ambiguous(given, keys) =>
+      given == name and keys.size >= 2 and @are_keys_where(keys, id => @reaches(name, id))
     else => false
   }
 }
