@@ -11,43 +11,18 @@ pub fn AliasMap.merge<K: Key + Copy + Owned, V: Owned, E>(
   absorbed: K,
   combine: fn(V, V) -> V fails E,
 ) fails Refusal<K> | E {
-  claim if fails {
-    identical(self, old self)
-  } else {
-    (old self).picks_one(kept) and (old self).picks_one(absorbed)
+  claim if fails { identical(self, old self) } else { @has_merged(old self, kept, absorbed) }
+  claim if not (old self).can_merge(kept, absorbed) {
+    fails Refusal(refusal) and (old self).cannot_merge(kept, absorbed, refusal)
   }
 
-  claim if not (old self).picks_one(kept) {
-    fails Refusal(refusal) and (old self).cannot_pick(kept, refusal)
-  } else if not (old self).picks_one(absorbed) {
-    fails Refusal(refusal) and (old self).cannot_pick(absorbed, refusal)
-  }
-
-  claim every id, held in old @by_id {
-    if (old self).picks(kept, id) and (old self).picks(absorbed, id) {
-      fails :same_entry(key) and key == held.key
-    }
-  }
-
-  claim every a: Id, b: Id {
-    if succeeds and (old self).picks(kept, a) and (old self).picks(absorbed, b) {
-      @is_merge_of(old self, a, b)
-    }
-  }
-
+  // Otherwise it succeeds if `combine` does, and stores its result.
   claim every a: Id, b: Id {
     if a != b
         and (old self).picks(kept, a)
         and (old self).picks(absorbed, b)
         and combine((old @by_id)[a].value, (old @by_id)[b].value) returns combined {
       succeeds and identical(@by_id[a].value, combined)
-    }
-  }
-
-  // Every name that reached either entry reaches the combined one, and no other name does.
-  claim every a: Id, b: Id, name: ProofName<K> {
-    if succeeds and (old self).picks(kept, a) and (old self).picks(absorbed, b) {
-      @reaches(name.raw, a) == ((old self).reaches(name.raw, a) or (old self).reaches(name.raw, b))
     }
   }
 
@@ -60,36 +35,9 @@ pub fn AliasMap.merge<K: Key + Copy + Owned, V: Owned, E>(
 // absorbed entry's. It can't fail, since there would be no way to undo what it had done.
 pub fn AliasMap.merge_in_place(edit self, kept: K, absorbed: K, fold: fn(edit V, take V))
     fails Refusal<K> {
-  claim if fails {
-    identical(self, old self)
-  } else {
-    (old self).picks_one(kept) and (old self).picks_one(absorbed)
-  }
-
-  claim if not (old self).picks_one(kept) {
-    fails refusal and (old self).cannot_pick(kept, refusal)
-  } else if not (old self).picks_one(absorbed) {
-    fails refusal and (old self).cannot_pick(absorbed, refusal)
-  }
-
-  claim every id, held in old @by_id {
-    if (old self).picks(kept, id) and (old self).picks(absorbed, id) {
-      fails :same_entry(key) and key == held.key
-    }
-  }
-
-  claim every a: Id, b: Id {
-    if a != b and (old self).picks(kept, a) and (old self).picks(absorbed, b) {
-      succeeds and @is_merge_of(old self, a, b)
-    }
-  }
-
-  // Every name that reached either entry reaches the combined one, and no other name does.
-  claim every a: Id, b: Id, name: ProofName<K> {
-    if succeeds and (old self).picks(kept, a) and (old self).picks(absorbed, b) {
-      @reaches(name.raw, a) == ((old self).reaches(name.raw, a) or (old self).reaches(name.raw, b))
-    }
-  }
+  claim if fails { identical(self, old self) } else { @has_merged(old self, kept, absorbed) }
+  claim if fails refusal { (old self).cannot_merge(kept, absorbed, refusal) }
+  claim succeeds == (old self).can_merge(kept, absorbed)
 
   (id, other) = @resolve_two(kept, absorbed)
   value = @absorb(id, other)

@@ -2,6 +2,20 @@
 
 part of aliasmap
 
+// Whether the names pick two different entries.
+spec fn AliasMap.can_merge(self, kept: K, absorbed: K) -> Bool {
+  any a: Id, b: Id { a != b and @picks(kept, a) and @picks(absorbed, b) }
+}
+
+// Whether the refusal gives the first true reason that these names can't be merged.
+spec fn AliasMap.cannot_merge(self, kept: K, absorbed: K, refusal: Refusal<K>) -> Bool {
+  if not @picks_one(kept) { return @cannot_pick(kept, refusal) }
+  if not @picks_one(absorbed) { return @cannot_pick(absorbed, refusal) }
+  refusal is :same_entry(key) and any id: Id {
+    @picks(kept, id) and @picks(absorbed, id) and @is_key_of(key, id)
+  }
+}
+
 // What a name is to a merged entry, given what it was to each of the two.
 spec fn merged_role(kept: Role?, absorbed: Role?) -> Role? {
   match (kept, absorbed) {
@@ -35,6 +49,12 @@ internal spec fn AliasMap.has_same_names_as(self, other: AliasMap<K, V>) -> Bool
 // Whether this map has the names that a merge by these two names should leave.
 internal spec fn AliasMap.has_merged(self, before: AliasMap<K, V>, kept: K, absorbed: K) -> Bool {
   any a: Id, b: Id {
-    before.picks(kept, a) and before.picks(absorbed, b) and @is_merge_of(before, a, b)
+    before.picks(kept, a)
+      and before.picks(absorbed, b)
+      and @is_merge_of(before, a, b)
+      // Every name that reached either entry reaches the combined one, and no other name does.
+      and every name: ProofName<K> {
+        @reaches(name.raw, a) == (before.reaches(name.raw, a) or before.reaches(name.raw, b))
+      }
   }
 }
