@@ -118,6 +118,7 @@ pub fn AliasMap.lookup(self, name: K) -> Lookup<K, V> {
     if held.owns(name) { result is :found(found, _) and identical(found, held) }
   }
 
+  // This indexes `by_id` itself, since `must not panic` has to accept it, and `at` has a panic.
   if @owners.get(name) is some(id) {
     owner = @by_id[id]
     return :found(owner, if name == owner.key { :key } else { :alias })
@@ -165,7 +166,7 @@ pub fn AliasMap.insert(edit self, key: K, take value: V) fails Refusal<K> {
     }
   }
 
-  if @owners.get(key) is some(owner) { fail :taken(key, @by_id[owner].key) }
+  if @owners.get(key) is some(owner) { fail :taken(key, @at(owner).key) }
   _ = @add_entry(key, value)
 }
 
@@ -190,7 +191,7 @@ pub fn AliasMap.add_alias(edit self, name: K, alias: K) fails Refusal<K> {
   }
 
   id = @resolve(name)
-  if @owners.get(alias) is some(owner) and owner != id { fail :taken(alias, @by_id[owner].key) }
+  if @owners.get(alias) is some(owner) and owner != id { fail :taken(alias, @at(owner).key) }
   @give_alias(id, alias)
 }
 
@@ -237,7 +238,7 @@ pub fn AliasMap.promote(edit self, name: K) fails Refusal<K> {
   }
 
   id = @resolve(name)
-  @by_id[id].promote(name)
+  @at(id).promote(name)
   @owners[name] = id
   @nicknames.remove(name, id)
 }
@@ -269,14 +270,14 @@ pub fn AliasMap.remove_name(edit self, name: K, unwanted: K) fails Refusal<K> {
   }
 
   id = @resolve(name)
-  role = @by_id[id].role_of(unwanted) else fail :not_its_name(unwanted, @by_id[id].key)
+  role = @at(id).role_of(unwanted) else fail :not_its_name(unwanted, @at(id).key)
   match role {
     :key => fail :preferred_key(unwanted)
     :alias => @owners.swap_remove(unwanted)
     :nickname => @nicknames.remove(unwanted, id)
   }
 
-  @by_id[id].remove_name(unwanted)
+  @at(id).remove_name(unwanted)
 }
 
 // Removes the entry that owns a name, with all of its names, and returns it. A nickname is refused,
@@ -311,7 +312,7 @@ pub fn AliasMap.remove(edit self, name: K) -> ignorable Entry<K, V> fails Refusa
   }
 
   id = @resolve(name)
-  if not @by_id[id].owns(name) { fail :only_nickname(name, @by_id[id].key) }
+  if not @at(id).owns(name) { fail :only_nickname(name, @at(id).key) }
   @take_out(id)
 }
 

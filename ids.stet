@@ -43,8 +43,9 @@ fn oldest_first(take ids: List<Id>) -> List<Id> {
   ids
 }
 
-// In `value` and the merges, a plain index would leave a guard that can't be proved for every
-// caller, and proved.stet's `must` line allows none.
+// Returns the entry with this id. Running code always fetches an entry by this, except in `lookup`,
+// and claims write `@by_id[id]`. That index leaves a guard in code, which can't be proved for every
+// caller of `value`, a merge or a load, and proved.stet's `must` line allows none.
 fn AliasMap.at(self, id: Id) -> edit Entry<K, V> {
   @by_id.get(id) else panic("an id comes from an index")
 }

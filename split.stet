@@ -69,7 +69,7 @@ pub fn AliasMap.split(edit self, name: K, take parts: List<Part<K, V>>) -> ignor
   }
 
   id = @resolve(name)
-  shared = @check_deal(@by_id[id], parts)
+  shared = @check_deal(@at(id), parts)
 
   whole = @take_out(id)
   @add_parts(whole, shared, parts)
@@ -230,7 +230,7 @@ fn AliasMap.check_part(self, whole: Entry<K, V>, part: Part<K, V>, dealt: Dealt<
 
   if whole.nicknames.has(part.key) { fail :not_exclusive(part.key) }
   if not whole.owns(part.key) and @owners.get(part.key) is some(owner) {
-    fail :taken(part.key, @by_id[owner].key)
+    fail :taken(part.key, @at(owner).key)
   }
 
   proof set_finds_alike(dealt.keys, part.key)  // For a variant of one case.

@@ -47,7 +47,7 @@ fn AliasMap.give_alias(edit self, id: Id, alias: K) {
       }
   }
 
-  @by_id[id].add_alias(alias)
+  @at(id).add_alias(alias)
   @owners[alias] = id
   @nicknames.remove(alias, id)
 }
@@ -64,7 +64,7 @@ fn AliasMap.give_nickname(edit self, id: Id, nickname: K) {
       }
   }
 
-  if @by_id[id].add_nickname(nickname) { @nicknames.add(nickname, id) }
+  if @at(id).add_nickname(nickname) { @nicknames.add(nickname, id) }
 }
 
 fn AliasMap.give_aliases(edit self, id: Id, aliases: Set<K>) {
