@@ -48,13 +48,12 @@ internal spec fn AliasMap.has_same_names_as(self, other: AliasMap<K, V>) -> Bool
 
 // Whether this map has the names that a merge by these two names should leave.
 internal spec fn AliasMap.has_merged(self, before: AliasMap<K, V>, kept: K, absorbed: K) -> Bool {
-  any a: Id, b: Id {
-    before.picks(kept, a)
-      and before.picks(absorbed, b)
-      and @is_merge_of(before, a, b)
+  before.picks_one(kept) and before.picks_one(absorbed) and every a: Id, b: Id {
+    if before.picks(kept, a) and before.picks(absorbed, b) {
       // Every name that reached either entry reaches the combined one, and no other name does.
-      and every name: ProofName<K> {
+      @is_merge_of(before, a, b) and every name: ProofName<K> {
         @reaches(name.raw, a) == (before.reaches(name.raw, a) or before.reaches(name.raw, b))
       }
+    }
   }
 }
