@@ -150,7 +150,7 @@ fn AliasMap.add_row(edit self, take row: Row<K, V>) {
 
   Row { key, aliases, nicknames, value } = take row
   id = @add_entry(key, value)
-  @give_names(id, aliases, nicknames)
+  @give_name_lists(id, aliases, nicknames)
 }
 
 fn AliasMap.join_row(edit self, id: Id, take row: Row<K, V>, fold: fn(edit V, take V)) {
@@ -162,52 +162,6 @@ fn AliasMap.join_row(edit self, id: Id, take row: Row<K, V>, fold: fn(edit V, ta
   claim @has_placed(old self, old row, id) and @next_id == old @next_id
   claim @is_key_of((old @by_id)[id].key, id)
 
-  @give_names(id, row.exclusive_names(), row.nicknames)
+  @give_name_lists(id, row.exclusive_names(), row.nicknames)
   fold(edit @at(id).value, take row.value)
-}
-
-fn AliasMap.give_names(edit self, id: Id, aliases: [K], nicknames: [K]) {
-  proved require @by_id.has(id)
-  proved require every alias in aliases { not @owners.has(alias) or @owners[alias] == id }
-  claim @changes_only_names_of(old self, id) and @is_key_of((old @by_id)[id].key, id)
-  claim every name: ProofName<K> {
-    @owners.get(name.raw)
-      == if aliases.has(name.raw) { some(id) } else { (old @owners).get(name.raw) }
-  }
-
-  claim every name: ProofName<K> {
-    @has_name(id, name.raw)
-      == ((old self).has_name(id, name.raw) or aliases.has(name.raw) or nicknames.has(name.raw))
-  }
-
-  for at, alias in aliases {
-    invariant @changes_only_names_of(old self, id) and @is_key_of((old @by_id)[id].key, id)
-    invariant every name: ProofName<K> {
-      @owners.get(name.raw)
-        == if aliases[..at].has(name.raw) { some(id) } else { (old @owners).get(name.raw) }
-    }
-
-    invariant every name: ProofName<K> {
-      @has_name(id, name.raw) == ((old self).has_name(id, name.raw) or aliases[..at].has(name.raw))
-    }
-
-    @give_alias(id, alias)
-  }
-
-  for at, nickname in nicknames {
-    invariant @changes_only_names_of(old self, id) and @is_key_of((old @by_id)[id].key, id)
-    invariant every name: ProofName<K> {
-      @owners.get(name.raw)
-        == if aliases.has(name.raw) { some(id) } else { (old @owners).get(name.raw) }
-    }
-
-    invariant every name: ProofName<K> {
-      @has_name(id, name.raw)
-        == ((old self).has_name(id, name.raw)
-          or aliases.has(name.raw)
-          or nicknames[..at].has(name.raw))
-    }
-
-    @give_nickname(id, nickname)
-  }
 }

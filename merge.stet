@@ -66,7 +66,6 @@ fn AliasMap.absorb(edit self, kept: Id, absorbed: Id) -> V {
     if removed.aliases.has(name.raw) { not @owners.has(name.raw) }
   }
 
-  @give_aliases(kept, removed.aliases)
-  @give_nicknames(kept, removed.nicknames)
+  @give_name_sets(kept, removed.aliases, removed.nicknames)
   take removed.value
 }

@@ -67,64 +67,54 @@ fn AliasMap.give_nickname(edit self, id: Id, nickname: K) {
   if @at(id).add_nickname(nickname) { @nicknames.add(nickname, id) }
 }
 
-fn AliasMap.give_aliases(edit self, id: Id, aliases: Set<K>) {
-  proved require @by_id.has(id) and every alias in aliases { not @owners.has(alias) }
-  claim every name: ProofName<K> {
-    @owners.has(name.raw) == (aliases.has(name.raw) or (old @owners).has(name.raw))
-  }
+// This and `give_name_sets` do one job. A row's names are in lists and an entry's are in sets, and
+// turning either into the other would slow down a load or a merge.
+fn AliasMap.give_name_lists(edit self, id: Id, aliases: [K], nicknames: [K]) {
+  proved require @by_id.has(id)
+  proved require every alias in aliases { not @owners.has(alias) or @owners[alias] == id }
+  claim @has_gained(old self, id, name => aliases.has(name), name => nicknames.has(name))
 
-  claim @changes_only_names_of(old self, id)
-  claim every name: ProofName<K> {
-    @role(id, name.raw)
-      == if aliases.has(name.raw) { :alias } else { (old self).role(id, name.raw) }
-  }
+  for at, alias in aliases {
+    invariant @has_gained(old self, id, name => aliases[..at].has(name), _ => false)
 
-  for alias in aliases {
-    invariant every name: ProofName<K> {
-      @owners.has(name.raw)
-        == ((aliases.has(name.raw) and not _rest.has(name.raw)) or (old @owners).has(name.raw))
-    }
-
-    invariant @changes_only_names_of(old self, id)
-    invariant every name: ProofName<K> {
-      @role(id, name.raw)
-        == if aliases.has(name.raw) and not _rest.has(name.raw) {
-          :alias
-        } else {
-          (old self).role(id, name.raw)
-        }
-    }
-
-    // Without this step, the roles take a long search.
-    prove @owners.has(@by_id[id].key) and alias != @by_id[id].key
     @give_alias(id, alias)
+  }
+
+  for at, nickname in nicknames {
+    invariant @has_gained(
+      old self,
+      id,
+      name => aliases.has(name),
+      name => nicknames[..at].has(name),
+    )
+
+    @give_nickname(id, nickname)
   }
 }
 
-fn AliasMap.give_nicknames(edit self, id: Id, names: Set<K>) {
+fn AliasMap.give_name_sets(edit self, id: Id, aliases: Set<K>, nicknames: Set<K>) {
   proved require @by_id.has(id)
-  claim identical(@owners, old @owners)
-  claim @changes_only_names_of(old self, id)
-  claim every name: ProofName<K> {
-    @role(id, name.raw)
-      == if names.has(name.raw) and (old self).role(id, name.raw) is none {
-        :nickname
-      } else {
-        (old self).role(id, name.raw)
-      }
+  proved require every alias in aliases { not @owners.has(alias) or @owners[alias] == id }
+  claim @has_gained(old self, id, name => aliases.has(name), name => nicknames.has(name))
+
+  for alias in aliases {
+    invariant @has_gained(
+      old self,
+      id,
+      name => aliases.has(name) and not _rest.has(name),
+      _ => false,
+    )
+
+    @give_alias(id, alias)
   }
 
-  for nickname in names {
-    invariant every name: ProofName<K> {
-      @role(id, name.raw)
-        == if names.has(name.raw)
-            and not _rest.has(name.raw)
-            and (old self).role(id, name.raw) is none {
-              :nickname
-            } else {
-              (old self).role(id, name.raw)
-            }
-    }
+  for nickname in nicknames {
+    invariant @has_gained(
+      old self,
+      id,
+      name => aliases.has(name),
+      name => nicknames.has(name) and not _rest.has(name),
+    )
 
     @give_nickname(id, nickname)
   }

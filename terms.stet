@@ -94,6 +94,32 @@ spec fn AliasMap.changes_only_name(self, before: AliasMap<K, V>, id: Id, name: K
     }
 }
 
+// Whether a change did nothing but give one entry the aliases and nicknames that pass these tests.
+// Each name ends up in the strongest role that it had or was given.
+spec fn AliasMap.has_gained(
+  self,
+  before: AliasMap<K, V>,
+  id: Id,
+  is_alias: fn(K) -> Bool,
+  is_nickname: fn(K) -> Bool,
+) -> Bool {
+  @changes_only_names_of(before, id)
+    and (every name: ProofName<K> {
+      @owners.get(name.raw)
+        == if is_alias(name.raw) { some(id) } else { before.owners.get(name.raw) }
+    })
+    and every name: ProofName<K> {
+      @role(id, name.raw)
+        == if is_alias(name.raw) and before.role(id, name.raw) != :key {
+          :alias
+        } else if is_nickname(name.raw) and before.role(id, name.raw) is none {
+          :nickname
+        } else {
+          before.role(id, name.raw)
+        }
+    }
+}
+
 // Whether the entry that a name picked now has this value, and nothing else has changed.
 internal spec fn AliasMap.changes_only_value(
   self,
