@@ -210,6 +210,14 @@ spec fn Row.describes(self, held: Entry<K, V>) -> Bool {
   }
 }
 
+// Whether each pair is one of the map's, and each of the map's ids has a pair.
+spec fn are_pairs_of<T: Owned>(pairs: [(Id, T)], by_id: Map<Id, T>) -> Bool {
+  (every pair in pairs { by_id.has(pair.0) and identical(by_id[pair.0], pair.1) })
+    and every id, _ in by_id {
+      any pair in pairs { pair.0 == id }
+    }
+}
+
 // Whether there's one row for each entry, oldest first.
 spec fn AliasMap.has_rows(self, rows: [Row<K, V>]) -> Bool {
   (every row in rows {

@@ -68,29 +68,7 @@ pub fn AliasMap.into_rows(take self) -> List<Row<K, V>> {
   claim never panics
   claim (old self).has_rows(result)
 
-  spec held_by_id = @by_id
-  var pairs = (take @by_id).into_list()
-  prove every pair in pairs {
-    held_by_id.has(pair.0) and identical(held_by_id[pair.0], pair.1)
-  }
-
-  prove every id, _ in held_by_id {
-    any pair in pairs { pair.0 == id }
-  }
-
-  prove every i in 0..pairs.size, j in 0..i { pairs[j].0 != pairs[i].0 }
-  pairs.sort_by_int(pair => pair.0)
-  prove every pair in pairs {
-    held_by_id.has(pair.0) and identical(held_by_id[pair.0], pair.1)
-  }
-
-  prove every id, _ in held_by_id {
-    any pair in pairs { pair.0 == id }
-  }
-
-  prove every i in 0..pairs.size, j in 0..i { pairs[j].0 < pairs[i].0 }
-  prove every pair in pairs { (old @owners).get(pair.1.key) == pair.0 }
-
+  pairs = into_sorted_pairs(take @by_id)
   var rows = List<Row<K, V>>()
   spec by_age = pairs
   for at, (_, held) in take pairs {
@@ -99,7 +77,20 @@ pub fn AliasMap.into_rows(take self) -> List<Row<K, V>> {
     rows.push(into_row(held))
   }
 
+  // Each row's key leads back to its entry's id, so the rows have the ids' order. Without this
+  // step, that takes a long search.
+  prove every at, pair in by_age { (old self).is_home_of(rows[at], pair.0) }
   rows
+}
+
+// Returns each entry with its id, oldest first.
+fn into_sorted_pairs<T: Owned>(take by_id: Map<Id, T>) -> List<(Id, T)> {
+  claim are_pairs_of(result, old by_id)
+  claim every i in 0..result.size, j in 0..i { result[j].0 < result[i].0 }
+
+  var pairs = by_id.into_list()
+  pairs.sort_by_int(pair => pair.0)
+  pairs
 }
 
 fn into_row<K: Key + Copy + Owned, V: Owned>(take held: Entry<K, V>) -> Row<K, V> {
