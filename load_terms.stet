@@ -13,7 +13,6 @@ spec fn AliasMap.matches(self, row: Row<K, V>, id: Id) -> Bool {
 
 // Whether the row matches this entry and no other.
 spec fn AliasMap.joins(self, row: Row<K, V>, id: Id) -> Bool {
-  opaque
   @matches(row, id) and not @bridges(row)
 }
 
@@ -22,7 +21,6 @@ spec fn AliasMap.bridges(self, row: Row<K, V>) -> Bool {
 }
 
 spec fn AliasMap.join_alike(self, row: Row<K, V>, other: Row<K, V>) -> Bool {
-  opaque
   any id: Id { @joins(row, id) and @joins(other, id) }
 }
 

@@ -12,6 +12,8 @@ pub type NicknameIndex<K: Key + Copy + Owned> { sharers: Map<K, Set<Id>> }
 
 pub fn NicknameIndex.new() -> NicknameIndex<K> { NicknameIndex { sharers: Map() } }
 
+// It's `opaque` so that the prover uses the claims below before it looks into the sets. Otherwise
+// `remove` isn't proved for a variant of one case (see variant_proofs.stet).
 pub spec fn NicknameIndex.has(self, name: K, id: Id) -> Bool {
   opaque
   @sharers.get(name) is some(ids) and ids.has(id)
