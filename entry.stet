@@ -26,7 +26,7 @@ pub fn Entry.role_of(self, name: K) -> Role? {
   claim (result == :alias) == @aliases.has(name)
   claim (result == :nickname) == @nicknames.has(name)
 
-  // For a variant of one case.
+  // For a variant of one case: see variant_proofs.stet.
   proof {
     set_finds_alike(@aliases, @key)
     set_finds_alike(@nicknames, @key)

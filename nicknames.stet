@@ -48,7 +48,8 @@ pub fn NicknameIndex.remove(edit self, name: K, id: Id) {
       == ((old self).has(each_name.raw, other) and not (each_name.raw == name and other == id))
   }
 
-  proof map_finds_alike(@sharers, name)  // For a variant of one case.
+  // For a variant of one case: see variant_proofs.stet.
+  proof map_finds_alike(@sharers, name)
   edit ids = @sharers.get(name) else return
   ids.swap_remove(id)
   if ids.is_empty() { @sharers.swap_remove(name) }
@@ -67,7 +68,7 @@ pub fn NicknameIndex.remove_all(edit self, names: Set<K>, id: Id) {
           and not (other == id and names.has(each_name.raw) and not _rest.has(each_name.raw)))
     }
 
-    // For a variant of one case.
+    // For a variant of one case: see variant_proofs.stet.
     prove every other: ProofName<K> {
       if other.raw == name { not _rest.without(name).has(other.raw) }
     }

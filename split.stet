@@ -122,14 +122,15 @@ fn Dealt.add<K: Key + Copy + Owned, V: Owned>(edit self, whole: Entry<K, V>, par
           or (part.names[..at].has(other.raw) and @listed.has(other.raw) and whole.owns(other.raw)))
     }
 
-    proof set_finds_alike(@listed, name)  // For a variant of one case.
+    // For a variant of one case: see variant_proofs.stet.
+    proof set_finds_alike(@listed, name)
     if @listed.has(name) and whole.owns(name) { @shared.add(name) }
   }
 
   @keys.add(part.key)
   @listed.extend(part.names)
 
-  // For a variant of one case.
+  // For a variant of one case: see variant_proofs.stet.
   proof {
     set_finds_alike(old @listed, part.key)
     set_finds_alike(@listed, part.key)
@@ -188,7 +189,7 @@ fn check_all_dealt<K: Key + Copy + Owned, V: Owned>(whole: Entry<K, V>, dealt: D
     refusal is :not_dealt(name) and whole.role_of(name) is not none and not dealt.has(name)
   }
 
-  // For a variant of one case.
+  // For a variant of one case: see variant_proofs.stet.
   proof {
     set_finds_alike(dealt.keys, whole.key)
     set_finds_alike(dealt.listed, whole.key)
@@ -233,7 +234,8 @@ fn AliasMap.check_part(self, whole: Entry<K, V>, part: Part<K, V>, dealt: Dealt<
     fail :taken(part.key, @at(owner).key)
   }
 
-  proof set_finds_alike(dealt.keys, part.key)  // For a variant of one case.
+  // For a variant of one case: see variant_proofs.stet.
+  proof set_finds_alike(dealt.keys, part.key)
   if dealt.has(part.key) { fail :dealt_twice(part.key) }
   for name in part.names {
     if name != part.key { check_name(whole, name, dealt) }

@@ -150,7 +150,8 @@ fn remove_keys<K: Key + Copy + Owned>(edit owners: Map<K, Id>, names: Set<K>) {
         }
     }
 
-    proof set_finds_alike(names, name)  // For a variant of one case.
+    // For a variant of one case: see variant_proofs.stet.
+    proof set_finds_alike(names, name)
     owners.swap_remove(name)
   }
 }

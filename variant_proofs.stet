@@ -10,7 +10,9 @@
 pub data ProofName<K: Key + Copy + Owned> { raw: K }
 
 // These two say that equal names are found alike. The prover knows that already, unless K is a
-// variant of one case.
+// variant of one case. It then sees that any two names are equal, but not that a Set or a Map gives
+// the same answer for both. So each step that's marked "For a variant of one case" tells it that.
+// The package's own proofs pass without those steps, but test/every_call_one_case.sh doesn't.
 pub proof fn set_finds_alike<K: Key + Copy + Owned>(names: Set<K>, name: K) {
   claim every other: ProofName<K> {
     if other.raw == name { names.has(other.raw) == names.has(name) }
