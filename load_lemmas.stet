@@ -23,11 +23,7 @@ proof fn AliasMap.no_clash_can_be_placed(self, rows: [Row<K, V>], joins: [Id?]) 
   claim @can_place(rows, joins)
   claim every at, row in rows { (joins[at] is none) == @is_new(row) }
 
-  prove every at in 0..rows.size, id: Id { (joins[at] == id) == @matches(rows[at], id) }
-  prove every at, row in rows {
-    if joins[at] is some(id) { @matches(row, id) }
-  }
-
+  // A row matches the owner of each of its exclusive names, so that's the entry that it joins.
   prove every at in 0..rows.size, name: ProofName<K> {
     if rows[at].owns(name.raw) and @owners.has(name.raw) { @matches(rows[at], @owners[name.raw]) }
   }
@@ -51,11 +47,13 @@ internal proof fn AliasMap.rows_are_kept(
   require every i in 0..rows.size, j in 0..i { built.is_older(rows[j].key, rows[i].key) }
   claim built.has_rows(rows)
 
+  // The map began empty, so each row went to an entry of its own.
   prove every name: ProofName<K> { not empty.owners.has(name.raw) }
   prove every i in 0..rows.size, j in 0..rows.size {
     if built.owners[rows[i].key] == built.owners[rows[j].key] { i == j }
   }
 
+  // That entry has just the row's names.
   prove every row in rows, name: ProofName<K> {
     (built.owners.get(name.raw) == built.owners[row.key]) == row.owns(name.raw)
   }
@@ -64,6 +62,7 @@ internal proof fn AliasMap.rows_are_kept(
     built.has_name(built.owners[row.key], name.raw) == row.has(name.raw)
   }
 
+  // No name has two roles in a map's row, so each keeps its role.
   prove every row in rows, name: ProofName<K> {
     not row.aliases.has(row.key) and not (row.owns(name.raw) and row.nicknames.has(name.raw))
   }
@@ -72,6 +71,7 @@ internal proof fn AliasMap.rows_are_kept(
     built.by_id[built.owners[row.key]].owns(name.raw) == row.owns(name.raw)
   }
 
+  // So each row describes its entry, and each entry is found by a row's key.
   prove every row in rows { row.describes(built.by_id[built.owners[row.key]]) }
   prove every id, held in built.by_id { built.owners.get(held.key) == id }
 }
@@ -80,6 +80,8 @@ internal proof fn AliasMap.same_rows_mirror(self, rows: [Row<K, V>], other: Alia
   require @has_rows(rows), other.has_rows(rows)
   claim @is_mirrored_in(other)
 
+  // The same names are owned in both, so the same nicknames are hidden, and a row's two entries are
+  // reached alike.
   @rows_list_owners(rows)
   other.rows_list_owners(rows)
   prove every name: ProofName<K> { @owners.has(name.raw) == other.owners.has(name.raw) }

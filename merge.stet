@@ -62,10 +62,6 @@ fn AliasMap.absorb(edit self, kept: Id, absorbed: Id) -> V {
 
   removed = @take_out(absorbed)
   @give_alias(kept, removed.key)
-  prove every name: ProofName<K> {
-    if removed.aliases.has(name.raw) { not @owners.has(name.raw) }
-  }
-
   @give_name_sets(kept, removed.aliases, removed.nicknames)
   take removed.value
 }

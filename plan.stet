@@ -85,10 +85,13 @@ fn AliasMap.claimants_in(self, rows: [Row<K, V>]) -> Map<K, List<Int>> {
 
   names = rows.map(row => @unowned_names(row))
   claimants = rows_by_name(names)
+
+  // The index is of `names`, and the claim is about the rows.
   prove every at in 0..rows.size, name: ProofName<K> {
     names[at].has(name.raw) == (rows[at].owns(name.raw) and not @owners.has(name.raw))
   }
 
+  // Each name in the index came from some row, so no entry owns it.
   prove every name, claiming in claimants { is_indexed(claimants, name, claiming[0]) }
   claimants
 }

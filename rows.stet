@@ -59,6 +59,8 @@ fn index_name<K: Key + Copy + Owned>(edit index: Map<K, List<Int>>, name: K, at:
   }
 
   edit rows = index.get_or_insert(name, [])
+
+  // The last row is in the index, so it's no later than `at`, and the rows stay ascending.
   prove if rows.size > 0 { is_indexed(old index, name, rows[rows.size - 1]) }
   if rows.last() != at { rows.push(at) }
 }

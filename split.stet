@@ -73,6 +73,8 @@ pub fn AliasMap.split(edit self, name: K, take parts: List<Part<K, V>>) -> ignor
 
   whole = @take_out(id)
   @add_parts(whole, shared, parts)
+
+  // A nickname that wasn't hidden still isn't, since no part may take it as a key.
   prove every other: ProofName<K> {
     if (old self).reaches(other.raw, id) and not whole.owns(other.raw) {
       not @owners.has(other.raw)
