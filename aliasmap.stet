@@ -1,5 +1,10 @@
 // A map in which each value has one preferred key, any number of aliases, and nicknames that it may
 // share with others.
+//
+// This file has the map's rules, and the calls that store, find and remove names. Merges are in
+// merge.stet, splits in split.stet and loads in load.stet, with rows.stet, plan.stet and
+// shifts.stet. They all build on ids.stet and steps.stet. The files whose names end in "terms" or
+// "lemmas" are only for claims and proofs.
 
 pub module
 
@@ -20,8 +25,8 @@ part steps
 part terms
 
 import ./entry
-import ./variant_proofs { ProofName, set_finds_alike }
 import ./nicknames { Id, NicknameIndex }
+import ./variant_proofs { ProofName, set_finds_alike }
 
 pub type Entry<K: Key + Copy + Owned, V: Owned> = entry.Entry<K, V>
 pub type Role = entry.Role

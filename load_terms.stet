@@ -70,10 +70,6 @@ spec fn are_claimants<K: Key + Copy + Owned, V: Owned>(
     and every at in 0..rows.size { claiming.has(at) == rows[at].owns(name) }
 }
 
-spec fn is_ascending(numbers: [Int]) -> Bool {
-  every i in 0..numbers.size, j in 0..i { numbers[j] < numbers[i] }
-}
-
 // Whether these are all of the table's clashes, and nothing else.
 internal spec fn AliasMap.are_clashes(self, rows: [Row<K, V>], clashes: [Clash<K>]) -> Bool {
   (every clash in clashes { @is_clash(rows, clash) })

@@ -68,7 +68,7 @@ pub fn NicknameIndex.remove_all(edit self, names: Set<K>, id: Id) {
           and not (other == id and names.has(each_name.raw) and not _rest.has(each_name.raw)))
     }
 
-    // For a variant of one case: see variant_proofs.stet.
+    // For a variant of one case, which otherwise takes a long search: see variant_proofs.stet.
     prove every other: ProofName<K> {
       if other.raw == name { not _rest.without(name).has(other.raw) }
     }

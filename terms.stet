@@ -38,6 +38,10 @@ spec fn AliasMap.is_older(self, name: K, other: K) -> Bool {
   @owners.has(name) and @owners.has(other) and @owners[name] < @owners[other]
 }
 
+spec fn is_ascending(numbers: [Int]) -> Bool {
+  every i in 0..numbers.size, j in 0..i { numbers[j] < numbers[i] }
+}
+
 // Whether this is the preferred key of the entry with this id.
 spec fn AliasMap.is_key_of(self, key: K, id: Id) -> Bool {
   @by_id.has(id) and @by_id[id].key == key
