@@ -1,13 +1,19 @@
 #!/bin/sh
-# Does what README.md tells a new user to do, and ships the result.
+# Releases each example in README.md as a new user would, and checks that it prints what's shown.
 . test/helpers/importer.sh
 
-new_importer
-sed -n '/^```stet$/,/^```$/p' "$package/README.md" | sed '/^```/d' > src/main.stet
+# Prints README.md's block number $2 among those in the language $1.
+block() {
+  awk -v language="$1" -v wanted="$2" '
+    $0 == "```" { inside = 0 }
+    inside { print }
+    $0 == "```" language && ++count == wanted { inside = 1 }
+  ' "$package/README.md"
+}
 
-expect_release \
-  'meter is 1000 mm, by its alias' \
-  'meter or mile' \
-  'no such unit' \
-  'English foot or Roman foot' \
-  'm now means meter or mile or millimeter'
+examples=$(grep -c '^```stet$' README.md)
+for example in $(seq "$examples"); do
+  new_importer
+  block stet "$example" > src/main.stet
+  expect_release "$(block text "$example")"
+done
